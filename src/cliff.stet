@@ -1,0 +1,72 @@
+// The rules of the puzzle: what a cliff is, which moves are legal, and what counts as a solution.
+// A move is just a ledge, since it places a double if that ledge is empty and recalls one if not.
+
+// Each ledge is named by a letter.
+pub const max_ledges = 26
+
+pub type Ledge = Int where 0 <= it < max_ledges
+
+// `helpers[ledge]` lists the ledges that must be occupied for a double to arrive or leave there.
+pub data Cliff { helpers: List<List<Ledge>> } where 1 <= helpers.size <= max_ledges
+
+pub fn Cliff.has_ledge(self, ledge: Ledge) -> Bool { ledge < @helpers.size }
+
+// The peach hangs over the last ledge.
+pub fn Cliff.top(self) -> Ledge { @helpers.size - 1 }
+
+pub data Position { occupied: [Bool; max_ledges], has_peach: Bool }
+
+pub const start = Position { occupied: [false; max_ledges], has_peach: false }
+
+pub fn Position.doubles(self) -> Int { @occupied.count(is_occupied => is_occupied) }
+
+pub fn Position.is_won(self) -> Bool { @has_peach and @doubles() == 0 }
+
+// Returns the position that a move leads to, without asking whether it's legal.
+pub fn Cliff.after(self, position: Position, ledge: Ledge) -> Position {
+  claim result.occupied == position.occupied.with_item_at(ledge, not position.occupied[ledge])
+  claim result.has_peach == (position.has_peach or ledge == @top())
+
+  var occupied = position.occupied
+  occupied[ledge] = not occupied[ledge]
+  Position { occupied, has_peach: position.has_peach or ledge == @top() }
+}
+
+pub spec fn Cliff.has_helpers(self, position: Position, ledge: Ledge) -> Bool {
+  ledge < @helpers.size and every helper in @helpers[ledge] { position.occupied[helper] }
+}
+
+// Whether a king who began with this many hairs may make the move.
+pub spec fn Cliff.is_legal(self, hairs: Int, position: Position, ledge: Ledge) -> Bool {
+  @has_helpers(position, ledge) and (position.occupied[ledge] or position.doubles() < hairs)
+}
+
+pub type Refusal = no_such_ledge | missing_helpers | no_hairs
+
+// Says why a move can't be made, or returns none if it can.
+pub fn Cliff.refusal(self, position: Position, in_hand: Int, ledge: Ledge) -> Refusal? {
+  claim (result is none) == @is_legal(in_hand + position.doubles(), position, ledge)
+
+  if not @has_ledge(ledge) { return :no_such_ledge }
+  if not @helpers[ledge].all(helper => position.occupied[helper]) { return :missing_helpers }
+  if not position.occupied[ledge] and in_hand <= 0 { return :no_hairs }
+  none
+}
+
+// Where a series of moves ends.
+pub spec fn Cliff.end(self, from: Position, moves: [Ledge]) -> Position {
+  last = moves.last() else return from
+  @after(@end(from, moves[..moves.size - 1]), last)
+}
+
+// Whether each of the moves is legal in its turn.
+pub spec fn Cliff.allows(self, hairs: Int, from: Position, moves: [Ledge]) -> Bool {
+  last = moves.last() else return true
+  earlier = moves[..moves.size - 1]
+  @allows(hairs, from, earlier) and @is_legal(hairs, @end(from, earlier), last)
+}
+
+// A complete solution picks the peach and recovers every hair.
+pub spec fn Cliff.is_solution(self, hairs: Int, from: Position, moves: [Ledge]) -> Bool {
+  @allows(hairs, from, moves) and @end(from, moves).is_won()
+}
