@@ -53,6 +53,22 @@ pub fn Cliff.refusal(self, position: Position, in_hand: Int, ledge: Ledge) -> Re
   none
 }
 
+pub fn Cliff.legal_moves(self, hairs: Int, position: Position) -> List<Ledge> {
+  claim every ledge: Ledge { result.has(ledge) == @is_legal(hairs, position, ledge) }
+
+  in_hand = hairs - position.doubles()
+  var moves = List<Ledge>()
+  for ledge in 0..@helpers.size {
+    invariant every other: Ledge {
+      moves.has(other) == (other < ledge and @is_legal(hairs, position, other))
+    }
+
+    if @refusal(position, in_hand, ledge) is none { moves.push(ledge) }
+  }
+
+  moves
+}
+
 // Where a series of moves ends.
 pub spec fn Cliff.end(self, from: Position, moves: [Ledge]) -> Position {
   last = moves.last() else return from
