@@ -7,7 +7,11 @@ pub const max_ledges = 26
 pub type Ledge = Int where 0 <= it < max_ledges
 
 // `helpers[ledge]` lists the ledges that must be occupied for a double to arrive or leave there.
-pub data Cliff { helpers: List<List<Ledge>> } where 1 <= helpers.size <= max_ledges
+// Ledges are numbered from the foot of the cliff, and helpers are always lower.
+pub data Cliff { helpers: List<List<Ledge>> }
+  where 1 <= helpers.size <= max_ledges and every ledge, its_helpers in helpers {
+    every helper in its_helpers { helper < ledge }
+  }
 
 pub fn Cliff.has_ledge(self, ledge: Ledge) -> Bool { ledge < @helpers.size }
 
@@ -85,4 +89,33 @@ pub spec fn Cliff.allows(self, hairs: Int, from: Position, moves: [Ledge]) -> Bo
 // A complete solution picks the peach and recovers every hair.
 pub spec fn Cliff.is_solution(self, hairs: Int, from: Position, moves: [Ledge]) -> Bool {
   @allows(hairs, from, moves) and @end(from, moves).is_won()
+}
+
+// The most doubles that are out at once during a climb.
+pub spec fn Cliff.peak(self, moves: [Ledge]) -> Int {
+  claim 0 <= result <= max_ledges
+
+  if moves.is_empty() { return 0 }
+  max(@peak(moves[..moves.size - 1]), @end(start, moves).doubles())
+}
+
+pub fn Cliff.hairs_used(self, moves: [Ledge]) -> Int {
+  claim result == @peak(moves)
+
+  var position = start, most = 0
+  for at, ledge in moves {
+    invariant position == @end(start, moves[..at]) and most == @peak(moves[..at])
+
+    position = @after(position, ledge)
+    most = max(most, position.doubles())
+  }
+
+  most
+}
+
+// A climb's peak is just the number of hairs that it needs.
+pub proof fn peak_is_enough(cliff: Cliff, hairs: Int, enough: Int, moves: [Ledge]) {
+  require hairs >= 0, cliff.allows(hairs, start, moves)
+  claim cliff.peak(moves) <= hairs
+  claim if enough >= cliff.peak(moves) { cliff.allows(enough, start, moves) }
 }
