@@ -75,6 +75,8 @@ pub fn Cliff.legal_moves(self, hairs: Int, position: Position) -> List<Ledge> {
 
 // Where a series of moves ends.
 pub spec fn Cliff.end(self, from: Position, moves: [Ledge]) -> Position {
+  claim result.has_peach == (from.has_peach or moves.has(@top()))
+
   last = moves.last() else return from
   @after(@end(from, moves[..moves.size - 1]), last)
 }

@@ -1,0 +1,65 @@
+// One attempt at a puzzle. Only this module can move a hair or a double.
+import ./cliff { Ledge, Position, start }
+import ./puzzle { Hairs, Puzzle }
+
+pub type Game {
+  pub readonly puzzle: Puzzle,
+  pub readonly position: Position,
+  pub readonly in_hand: Hairs,
+  pub readonly moves: List<Ledge>,
+}
+  // No hair is ever gained or lost.
+  claim @in_hand + @position.doubles() == @puzzle.allowance
+
+  // The moves on record are legal, and they lead to what's on the cliff.
+  claim @puzzle.cliff.allows(@puzzle.allowance, start, @moves)
+  claim @position == @puzzle.cliff.end(start, @moves)
+
+  claim every method { @puzzle == old @puzzle }
+
+  // No double appears or leaves unless all of its helpers are in place, both before and after.
+  claim every method {
+    every ledge, helpers in @puzzle.cliff.helpers {
+      if @position.occupied[ledge] != (old @position).occupied[ledge] {
+        every helper in helpers {
+          (old @position).occupied[helper] and @position.occupied[helper]
+        }
+      }
+    }
+  }
+
+pub fn Game.new(take puzzle: Puzzle) -> Game {
+  claim result.puzzle == old puzzle and result.moves.is_empty()
+
+  in_hand = puzzle.allowance
+  Game { puzzle, position: start, in_hand, moves: [] }
+}
+
+pub fn Game.is_won(self) -> Bool {
+  claim result == (@moves.has(@puzzle.cliff.top()) and @in_hand == @puzzle.allowance)
+
+  @position.is_won()
+}
+
+// Places a double on the ledge, or recalls the one that's there.
+pub fn Game.play(edit self, ledge: Ledge) {
+  claim succeeds == @puzzle.cliff.is_legal(@puzzle.allowance, old @position, ledge)
+  claim if succeeds { @moves == old @moves + [ledge] } else { self == old self }
+
+  if @puzzle.cliff.refusal(@position, @in_hand, ledge) is some(refusal) { fail refusal }
+  @in_hand += if @position.occupied[ledge] { 1 } else { -1 }
+  @position = @puzzle.cliff.after(@position, ledge)
+  @moves.push(ledge)
+}
+
+// Takes back the last move, and returns it. If that move picked the peach, the peach goes back too.
+pub fn Game.undo(edit self) -> Ledge? {
+  claim if result is some(ledge) { @moves + [ledge] == old @moves }
+  claim if result is none { self == old self and @moves.is_empty() }
+
+  ledge = try @moves.pop()
+  @in_hand += if @position.occupied[ledge] { 1 } else { -1 }
+  @position = @puzzle.cliff.after(@position, ledge)
+  @position.has_peach = @moves.has(@puzzle.cliff.top())
+  ledge
+}

@@ -1,0 +1,36 @@
+import ./cliff { Cliff }
+
+// Plays some moves on a ladder of three rungs, with two hairs.
+fn ladder_after(moves: [Ledge]) -> Game {
+  var game = Game(Puzzle.solve(Cliff { helpers: [[], [0], [1]] }, :tight))
+  for ledge in moves { game.play(ledge) }
+  game
+}
+
+test "the game is won once the peach is picked and every hair is back" {
+  var game = ladder_after([0, 1, 0, 2, 2, 0, 1])
+  expect game.position.has_peach and game.in_hand == 1 and not game.is_won()
+  game.play(0)
+  expect game.in_hand == 2 and game.is_won()
+}
+
+test "a refused move says why, and changes nothing" {
+  var game = ladder_after([0, 1])
+  expect game.play(2) fails :no_hairs
+  expect game.play(3) fails :no_such_ledge
+  game.play(0)
+  expect game.play(1) fails :missing_helpers
+  expect game == ladder_after([0, 1, 0])
+}
+
+test "undo only puts the peach back with the move that picked it" {
+  var game = ladder_after([0, 1, 0, 2, 2])
+  expect game.undo() == 2 and game.position.has_peach
+  expect game.undo() == 2 and not game.position.has_peach
+  expect game == ladder_after([0, 1, 0])
+}
+
+test "there's nothing to undo at the start" {
+  var game = ladder_after([])
+  expect game.undo() is none
+}
