@@ -1,0 +1,48 @@
+// Rates a finished climb by its hairs and its moves.
+import ./cliff { Ledge, peak_is_enough, start }
+import ./game { Game }
+import ./solver { is_hopeless, is_quickest, quickest }
+
+pub data Rating {
+  hairs: Int,  // the most doubles that were out at once
+  fewest_hairs: Int,
+  moves: Int,
+  fewest_moves: Int,  // for a climb with `hairs` hairs
+}
+
+pub fn Rating.has_hair_star(self) -> Bool { @hairs == @fewest_hairs }
+
+pub fn Rating.has_move_star(self) -> Bool { @moves == @fewest_moves }
+
+// The first star is for the peach.
+pub fn Rating.stars(self) -> Int { 1 + Int(@has_hair_star()) + Int(@has_move_star()) }
+
+// Returns none until the game is won.
+pub fn rate(game: Game) -> Rating? {
+  spec climbed = game.puzzle.cliff
+  claim (result is not none) == game.is_won()
+  claim if result is some(rating) {
+    rating.hairs == climbed.peak(game.moves) and rating.moves == game.moves.size
+  }
+
+  // A star is withheld exactly when there's a better climb.
+  claim if result is some(rating) {
+    rating.has_hair_star() == every fewer in 0..rating.hairs { is_hopeless(climbed, fewer, start) }
+  }
+
+  claim if result is some(rating) {
+    rating.has_move_star() == is_quickest(climbed, rating.hairs, start, game.moves)
+  }
+
+  if not game.is_won() { return none }
+  puzzle = game.puzzle
+  hairs = puzzle.cliff.hairs_used(game.moves)
+  proof peak_is_enough(puzzle.cliff, puzzle.allowance, hairs, game.moves)
+  best = quickest(puzzle.cliff, hairs, start) else panic("the player has just found a solution")
+  Rating {
+    hairs,
+    fewest_hairs: puzzle.fewest_hairs,
+    moves: game.moves.size,
+    fewest_moves: best.size,
+  }
+}
