@@ -10,8 +10,11 @@ pub spec fn is_quickest(cliff: Cliff, hairs: Int, from: Position, moves: [Ledge]
   }
 }
 
+// Any series of moves, even one that's too long for a list to hold.
+pub spec data Attempt { moves: List<Ledge> }
+
 pub spec fn is_hopeless(cliff: Cliff, hairs: Int, from: Position) -> Bool {
-  every moves: List<Ledge> { not cliff.is_solution(hairs, from, moves) }
+  every attempt: Attempt { not cliff.is_solution(hairs, from, attempt.moves) }
 }
 
 // Returns the fewest moves that win from this position, or none if there are too few hairs.
@@ -44,8 +47,8 @@ pub fn quickest(cliff: Cliff, hairs: Int, from: Position) -> List<Ledge>? {
     spec depth += 1
   }
 
-  prove every moves: List<Ledge> { not cliff.is_solution(hairs, from, moves) } by {
-    never_leaves(cliff, hairs, from, seen, moves)
+  prove every attempt: Attempt { not cliff.is_solution(hairs, from, attempt.moves) } by {
+    never_leaves(cliff, hairs, from, seen, attempt.moves)
   }
 
   none

@@ -1,0 +1,93 @@
+// Finds the way to win from the middle of a game. There always is one, since moves are reversible.
+import ./cliff { Cliff, Ledge, Position, peak_is_enough, start }
+import ./game { Game }
+import ./solver { Attempt, is_hopeless, is_quickest, quickest }
+
+// Returns the quickest finish that spends no more hairs than the player has to, or already has.
+pub fn best_finish(game: Game) -> List<Ledge> {
+  spec climbed = game.puzzle.cliff
+  claim climbed.is_solution(game.puzzle.allowance, game.position, result)
+  claim is_quickest(
+    climbed,
+    max(climbed.peak(game.moves), game.puzzle.fewest_hairs),
+    game.position,
+    result,
+  )
+
+  puzzle = game.puzzle
+  hairs = max(puzzle.cliff.hairs_used(game.moves), puzzle.fewest_hairs)
+  proof peak_is_enough(puzzle.cliff, puzzle.allowance, hairs, game.moves)
+  proof never_stuck(game, hairs)
+  finish = quickest(puzzle.cliff, hairs, game.position)
+
+  // This shows that the panic can't happen.
+  prove finish is not none
+  moves = finish else panic("a climb can always be retraced")
+  proof spare_hairs_do_no_harm(puzzle.cliff, hairs, puzzle.allowance, game.position, moves)
+  moves
+}
+
+// The player can always retrace their moves, and then follow a solution from the start.
+pub proof fn never_stuck(game: Game, hairs: Int) {
+  require hairs >= game.puzzle.fewest_hairs, hairs >= game.puzzle.cliff.peak(game.moves)
+  claim not is_hopeless(game.puzzle.cliff, hairs, game.position)
+
+  puzzle = game.puzzle
+  peak_is_enough(puzzle.cliff, puzzle.allowance, hairs, game.moves)
+  prove every attempt: Attempt {
+    if puzzle.cliff.is_solution(puzzle.fewest_hairs, start, attempt.moves) {
+      not is_hopeless(puzzle.cliff, hairs, game.position)
+    }
+  } by {
+    spare_hairs_do_no_harm(puzzle.cliff, puzzle.fewest_hairs, hairs, start, attempt.moves)
+    retrace(puzzle.cliff, hairs, game.moves, attempt.moves)
+    gives_hope(puzzle.cliff, hairs, game.position, Attempt {
+      moves: game.moves.reversed() + attempt.moves,
+    })
+  }
+}
+
+proof fn gives_hope(cliff: Cliff, hairs: Int, from: Position, attempt: Attempt) {
+  require cliff.is_solution(hairs, from, attempt.moves)
+  claim not is_hopeless(cliff, hairs, from)
+}
+
+proof fn retrace(cliff: Cliff, hairs: Int, played: [Ledge], solution: [Ledge]) {
+  require hairs >= 0, cliff.allows(hairs, start, played), cliff.is_solution(hairs, start, solution)
+  claim cliff.is_solution(hairs, cliff.end(start, played), played.reversed() + solution)
+
+  last = played.last() else return
+  earlier = played[..played.size - 1]
+  rest = earlier.reversed() + solution
+  here = cliff.end(start, played)
+  retrace(cliff, hairs, earlier, solution)
+  peak_is_enough(cliff, hairs, hairs, earlier)
+  prove cliff.is_legal(hairs, here, last)
+  peach_changes_no_move(cliff, hairs, cliff.end(start, earlier), cliff.after(here, last), rest)
+  first_move(cliff, hairs, here, last, rest)
+  prove played.reversed() + solution == [last] + rest
+}
+
+proof fn first_move(cliff: Cliff, hairs: Int, from: Position, first: Ledge, rest: [Ledge]) {
+  require cliff.is_legal(hairs, from, first)
+  claim cliff.end(from, [first] + rest) == cliff.end(cliff.after(from, first), rest)
+  claim cliff.allows(hairs, from, [first] + rest)
+    == cliff.allows(hairs, cliff.after(from, first), rest)
+}
+
+proof fn peach_changes_no_move(cliff: Cliff, hairs: Int, a: Position, b: Position, moves: [Ledge]) {
+  require a.occupied == b.occupied
+  claim cliff.end(a, moves).occupied == cliff.end(b, moves).occupied
+  claim cliff.allows(hairs, a, moves) == cliff.allows(hairs, b, moves)
+}
+
+proof fn spare_hairs_do_no_harm(
+  cliff: Cliff,
+  hairs: Int,
+  more: Int,
+  from: Position,
+  moves: [Ledge],
+) {
+  require hairs <= more, cliff.allows(hairs, from, moves)
+  claim cliff.allows(more, from, moves)
+}
