@@ -1,0 +1,91 @@
+// The words and pictures that the player sees.
+import ./cliff { Ledge, Refusal }
+import ./diagram { Diagram, letter }
+import ./game { Game }
+import ./levels { LevelNumber, level, level_count }
+import ./rating { Rating }
+
+pub fn heading(number: LevelNumber) -> Text {
+  "== Cliff {number} of {level_count}: {level(number).title} ==\n{level(number).story}"
+}
+
+pub fn board(diagram: Diagram, game: Game) -> Text {
+  legal = game.puzzle.cliff.legal_moves(game.puzzle.allowance, game.position)
+  places = legal.filter(ledge => not game.position.occupied[ledge])
+  recalls = legal.filter(ledge => game.position.occupied[ledge])
+  hairs = "Hairs in hand: {game.in_hand} of {game.puzzle.allowance}"
+  most_out = game.puzzle.cliff.hairs_used(game.moves)
+  peach = if game.position.has_peach { "   Peach: picked" } else { "" }
+  """
+
+    {diagram.draw(game.position)}
+
+    {hairs}   Most out at once: {most_out}   Moves: {game.moves.size}{peach}
+    Can place: {letters(places)}   Can recall: {letters(recalls)}
+    """
+}
+
+fn letters(ledges: [Ledge]) -> Text {
+  if ledges.is_empty() { "none" } else { ledges.map(ledge => "{letter(ledge)}").join(" ") }
+}
+
+// Lists one or more ledges, as in "a, b and c".
+fn in_words(ledges: [Ledge]) -> Text {
+  last = letter(ledges[ledges.size - 1])
+  others = ledges[..ledges.size - 1].map(ledge => "{letter(ledge)}")
+  if others.is_empty() { "{last}" } else { "{others.join(", ")} and {last}" }
+}
+
+fn describe_move(game: Game, ledge: Ledge) -> Text {
+  action = if game.position.occupied[ledge] { "recall the" } else { "place a" }
+  "{action} double on {letter(ledge)}"
+}
+
+pub fn refused(game: Game, ledge: Ledge, refusal: Refusal) -> Text {
+  reason = match refusal {
+    :no_such_ledge => "the ledges here are a to {letter(game.puzzle.cliff.top())}"
+    :no_hairs => "you have no hair left"
+    :missing_helpers => {
+      missing =
+        game.puzzle.cliff.helpers[ledge].filter(helper => not game.position.occupied[helper])
+      way = if game.position.occupied[ledge] { "down" } else { "up" }
+      "he needs help from {in_words(missing)} to get {way}"
+    }
+  }
+
+  "You can't {describe_move(game, ledge)}: {reason}."
+}
+
+pub fn verdict(rating: Rating) -> Text {
+  hairs = if rating.has_hair_star() {
+    "the fewest possible"
+  } else {
+    "but it can be done with {rating.fewest_hairs}"
+  }
+
+  moves = if rating.has_move_star() {
+    "the fewest possible"
+  } else {
+    "but it can be done in {rating.fewest_moves}"
+  }
+
+  """
+
+    Every hair is back in place, and the peach is delicious.
+
+      {stars(1, 1)} Peach: picked
+      {stars(Int(rating.has_hair_star()), 1)} Hairs: {rating.hairs}, {hairs}
+      {stars(Int(rating.has_move_star()), 1)} Moves: {rating.moves}, {moves} with {rating.hairs} hairs
+
+    {stars(rating.stars(), 3)} Heaven names you {rank(rating.has_hair_star(), rating.has_move_star())}.
+    """
+}
+
+fn stars(earned: Int, possible: Int) -> Text { "[{"*".repeat(earned).pad_end(possible)}]" }
+
+table rank(has_hair_star: Bool, has_move_star: Bool) -> Str {
+  true  | true  => "Great Sage, Equal of Heaven"
+  true  | false => "Handsome Monkey King"
+  false | true  => "Rider of the Somersault Cloud"
+  false | false => "Keeper of the Horses"
+}
