@@ -17,7 +17,6 @@ pub fn board(diagram: Diagram, game: Game) -> Text {
   most_out = game.puzzle.cliff.hairs_used(game.moves)
   peach = if game.position.has_peach { "   Peach: picked" } else { "" }
   """
-
     {diagram.draw(game.position)}
 
     {hairs}   Most out at once: {most_out}   Moves: {game.moves.size}{peach}
@@ -56,6 +55,16 @@ pub fn refused(game: Game, ledge: Ledge, refusal: Refusal) -> Text {
   "You can't {describe_move(game, ledge)}: {reason}."
 }
 
+pub fn not_played(ledges: [Ledge]) -> Text { "Not played: {letters(ledges)}" }
+
+pub fn onward(number: LevelNumber) -> Text {
+  if number < level_count {
+    `This cliff is done. Type "next" to go on, or "restart" to climb it again.`
+  } else {
+    `That was the last cliff. Type "restart" to climb it again.`
+  }
+}
+
 pub fn verdict(rating: Rating) -> Text {
   hairs = if rating.has_hair_star() {
     "the fewest possible"
@@ -70,7 +79,6 @@ pub fn verdict(rating: Rating) -> Text {
   }
 
   """
-
     Every hair is back in place, and the peach is delicious.
 
       {stars(1, 1)} Peach: picked

@@ -10,7 +10,6 @@ fn game_after(number: LevelNumber, moves: [Ledge]) -> Game {
 
 test "the board shows the doubles, the hairs and the legal moves" {
   expect board(diagram_of(3), game_after(3, [0, 1, 3, 0])) == `
-
         ~~,~~
          (_)
          _f_
@@ -33,7 +32,6 @@ test "a refusal names just the helpers that are missing" {
 
 test "the verdict says what a missing star would take" {
   expect verdict(Rating { hairs: 5, fewest_hairs: 4, moves: 18, fewest_moves: 14 }) == """
-
     Every hair is back in place, and the peach is delicious.
 
       [*] Peach: picked

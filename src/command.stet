@@ -1,0 +1,45 @@
+// What the player can type.
+import ./cliff { Ledge }
+import ./diagram { ledge_named }
+
+pub type Command = play(List<Ledge>) | look | restart | next | help | quit
+
+pub const help = """
+  A hair becomes a double on a ledge: _a_ is empty, and @a@ has a double.
+  The lines below a ledge lead to its helpers. They must all be occupied for a
+  double to get up there, and again for him to get down and be a hair once more.
+  Put a double on the top ledge to pick the peach, then recover every hair.
+  There's a star for that, one for the fewest hairs out at once, and one for the
+  fewest moves with that many hairs.
+
+    a b a     place or recall a double on each of these ledges in turn
+    look      show the cliff again
+    restart   start this cliff again
+    next      go to the next cliff
+    help      show this page
+    quit      leave the game
+  """
+
+// Returns none unless the whole line makes sense, so that a typing slip never costs a move.
+pub fn parse(line: Str) -> Command? {
+  lowered = line.lower_ascii()
+  words = lowered.words().list()
+  match words {
+    [] | ["look"] => :look
+    ["restart"] => :restart
+    ["next"] => :next
+    ["help" | "?"] => :help
+    ["quit" | "exit"] => :quit
+    else => :play(try parse_ledges(words))
+  }
+}
+
+fn parse_ledges(words: [Str]) -> List<Ledge>? {
+  var ledges = List<Ledge>()
+  for word in words {
+    [name] = word.bytes else return none
+    ledges.push(try ledge_named(name))
+  }
+
+  ledges
+}
