@@ -2,7 +2,9 @@
 import ./cliff { Ledge }
 import ./diagram { ledge_named }
 
-pub type Command = play(List<Ledge>) | look | restart | next | help | quit
+pub type Count = Int where it >= 1
+
+pub type Command = play(List<Ledge>) | undo(Count) | hint | look | restart | next | help | quit
 
 pub const help = """
   A hair becomes a double on a ledge: _a_ is empty, and @a@ has a double.
@@ -13,6 +15,8 @@ pub const help = """
   fewest moves with that many hairs.
 
     a b a     place or recall a double on each of these ledges in turn
+    undo      take back a move, or several as in "undo 5"
+    hint      ask Guanyin for the next move
     look      show the cliff again
     restart   start this cliff again
     next      go to the next cliff
@@ -26,6 +30,9 @@ pub fn parse(line: Str) -> Command? {
   words = lowered.words().list()
   match words {
     [] | ["look"] => :look
+    ["undo"] => :undo(1)
+    ["undo", count] => :undo(try Count.of(try count.to_int()))
+    ["hint"] => :hint
     ["restart"] => :restart
     ["next"] => :next
     ["help" | "?"] => :help

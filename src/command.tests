@@ -7,3 +7,8 @@ test "case and spacing don't matter" {
 test "a slip isn't mistaken for moves" {
   expect parse(each("back", "a bc", "a 1", "a \{", "a `", "é", "a quit", "next a")) is none
 }
+
+test "undo takes a positive count" {
+  expect parse("undo") == :undo(1) and parse("undo 12") == :undo(12)
+  expect parse(each("undo 0", "undo -1", "undo a", "undo 99999999999999999999")) is none
+}

@@ -55,6 +55,11 @@ pub fn refused(game: Game, ledge: Ledge, refusal: Refusal) -> Text {
   "You can't {describe_move(game, ledge)}: {reason}."
 }
 
+pub fn advice(game: Game, ledge: Ledge, moves_left: Int) -> Text {
+  distance = moves_left.with_noun("move", "moves")
+  "Guanyin whispers: {describe_move(game, ledge)}. Her way home takes {distance}."
+}
+
 pub fn not_played(ledges: [Ledge]) -> Text { "Not played: {letters(ledges)}" }
 
 pub fn onward(number: LevelNumber) -> Text {

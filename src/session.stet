@@ -1,8 +1,9 @@
 // One sitting at the game: it takes commands, and answers each with text.
 import ./cliff { Ledge }
-import ./command { Command }
+import ./command { Command, Count }
 import ./diagram { Diagram }
 import ./game { Game }
+import ./hint { best_finish }
 import ./levels { LevelNumber, level }
 import ./puzzle { Puzzle }
 import ./rating { rate }
@@ -27,6 +28,8 @@ fn Session.view(self) -> Text {
 pub fn Session.answer(edit self, typed: Command) -> Text {
   match typed {
     :play(ledges) => @play(ledges)
+    :undo(count) => @undo(count)
+    :hint => @hint()
     :look => @look()
     :restart => @enter(@number)
     :next => @enter(LevelNumber.of(@number + 1) else return "This is the last cliff.")
@@ -61,4 +64,18 @@ fn Session.play(edit self, ledges: [Ledge]) -> Text {
 
   if ledges.size > 1 and played < ledges.size { notes.push(screen.not_played(ledges[played..])) }
   if notes.is_empty() { @view() } else { "{notes.join("\n")}\n\n{@view()}" }
+}
+
+// Takes back this many moves, or all of them if there are fewer.
+fn Session.undo(edit self, count: Count) -> Text {
+  var undone = 0
+  while undone < count and @game.undo() is not none { undone += 1 }
+  if undone == 0 { return "There's no move to take back." }
+  "You take back {undone.with_noun("move", "moves")}.\n\n{@view()}"
+}
+
+fn Session.hint(self) -> Text {
+  finish = best_finish(@game)
+  first = finish.first() else return screen.onward(@number)
+  screen.advice(@game, first, finish.size)
 }

@@ -36,3 +36,31 @@ test "restart and next begin afresh" {
   session = Session(10)
   expect session.type_line("next") == "This is the last cliff."
 }
+
+test "undo gives back the moves, the hairs and the peach" {
+  var session = Session(1)
+  expect session.type_line("undo") == "There's no move to take back."
+  before = session.type_line("a b")
+  _ = session.type_line("c")
+  expect session.type_line("undo") == "You take back 1 move.\n\n{before}"
+  _ = session.type_line("c c b a")
+  expect session.type_line("undo 99") == "You take back 6 moves.\n\n{Session(1).view()}"
+}
+
+test "a hint names the next move, and doesn't make it" {
+  var session = Session(2)
+  _ = session.type_line("a b")
+  expect session.type_line("hint")
+    == "Guanyin whispers: recall the double on a. Her way home takes 6 moves."
+  expect session.type_line("a c c a b a").contains("[***]")
+  expect session.type_line("hint").starts_with("This cliff is done.")
+}
+
+test "typing what the hints say earns three stars on every cliff" {
+  var session = Session(each(1..=levels.level_count)), answer = ""
+  while session.type_line("hint").cut_text("double on ").1 is some(rest) {
+    answer = session.type_line(rest[..1])
+  }
+
+  expect answer.contains("[***]")
+}
