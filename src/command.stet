@@ -4,7 +4,17 @@ import ./diagram { ledge_named }
 
 pub type Count = Int where it >= 1
 
-pub type Command = play(List<Ledge>) | undo(Count) | hint | look | restart | next | help | quit
+pub type Command =
+  | play(List<Ledge>)
+  | undo(Count)
+  | hint
+  | look
+  | restart
+  | next
+  | list_cliffs
+  | go_to(Int)
+  | help
+  | quit
 
 pub const help = """
   A hair becomes a double on a ledge: _a_ is empty, and @a@ has a double.
@@ -20,6 +30,7 @@ pub const help = """
     look      show the cliff again
     restart   start this cliff again
     next      go to the next cliff
+    cliffs    list the cliffs and your stars, or go to one as in "cliff 7"
     help      show this page
     quit      leave the game
   """
@@ -35,6 +46,8 @@ pub fn parse(line: Str) -> Command? {
     ["hint"] => :hint
     ["restart"] => :restart
     ["next"] => :next
+    ["cliffs" | "cliff"] => :list_cliffs
+    ["cliff", number] => :go_to(try number.to_int())
     ["help" | "?"] => :help
     ["quit" | "exit"] => :quit
     else => :play(try parse_ledges(words))

@@ -17,6 +17,10 @@ pub fn Rating.has_move_star(self) -> Bool { @moves == @fewest_moves }
 // The first star is for the peach.
 pub fn Rating.stars(self) -> Int { 1 + Int(@has_hair_star()) + Int(@has_move_star()) }
 
+pub fn Rating.beats(self, other: Rating) -> Bool {
+  (-@stars(), @hairs, @moves) < (-other.stars(), other.hairs, other.moves)
+}
+
 // Returns none until the game is won.
 pub fn rate(game: Game) -> Rating? {
   spec climbed = game.puzzle.cliff

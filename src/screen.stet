@@ -66,7 +66,7 @@ pub fn onward(number: LevelNumber) -> Text {
   if number < level_count {
     `This cliff is done. Type "next" to go on, or "restart" to climb it again.`
   } else {
-    `That was the last cliff. Type "restart" to climb it again.`
+    `That was the last cliff. Type "cliffs" to see your stars.`
   }
 }
 
@@ -92,6 +92,22 @@ pub fn verdict(rating: Rating) -> Text {
 
     {stars(rating.stars(), 3)} Heaven names you {rank(rating.has_hair_star(), rating.has_move_star())}.
     """
+}
+
+pub fn scoreboard(best: Map<LevelNumber, Rating>, current: LevelNumber) -> Text {
+  var text = ""
+  for number in 1..=level_count {
+    label = "{if number == current { ">" } else { " " }} {"{number}".pad_start(2)}"
+    title = level(number).title
+    if best.get(number) is some(rating) {
+      result = "{rating.hairs} hairs, {rating.moves} moves"
+      text.add("{label} {stars(rating.stars(), 3)} {title} ({result})\n")
+    } else {
+      text.add("{label} {stars(0, 3)} {title}\n")
+    }
+  }
+
+  "{text}\nStars: {best.values().sum(rating => rating.stars())} of {3 * level_count}"
 }
 
 fn stars(earned: Int, possible: Int) -> Text { "[{"*".repeat(earned).pad_end(possible)}]" }

@@ -4,12 +4,17 @@ import ./command { Command, Count }
 import ./diagram { Diagram }
 import ./game { Game }
 import ./hint { best_finish }
-import ./levels { LevelNumber, level }
+import ./levels { LevelNumber, level, level_count }
 import ./puzzle { Puzzle }
-import ./rating { rate }
+import ./rating { Rating, rate }
 import ./screen
 
-pub type Session { number: LevelNumber, diagram: Diagram, game: Game }
+pub type Session {
+  number: LevelNumber,
+  diagram: Diagram,
+  game: Game,
+  best: Map<LevelNumber, Rating> = Map(),
+}
 
 pub fn Session.new(number: LevelNumber) -> Session {
   drawn = Diagram.parse(level(number).sketch)
@@ -33,13 +38,16 @@ pub fn Session.answer(edit self, typed: Command) -> Text {
     :look => @look()
     :restart => @enter(@number)
     :next => @enter(LevelNumber.of(@number + 1) else return "This is the last cliff.")
+    :list_cliffs => screen.scoreboard(@best, @number)
+    :go_to(number) =>
+      @enter(LevelNumber.of(number) else return "The cliffs are 1 to {level_count}.")
     :help => command.help
     :quit => "You somersault onto a cloud, and are gone."
   }
 }
 
 fn Session.enter(edit self, number: LevelNumber) -> Text {
-  self = Session(number)
+  self = Session { ..Session(number), best: @best }
   @look()
 }
 
@@ -55,7 +63,11 @@ fn Session.play(edit self, ledges: [Ledge]) -> Text {
     }
 
     played += 1
-    if @game.is_won() { break }
+    if rate(@game) is some(earned) {
+      edit best = @best.get_or_insert(@number, earned)
+      if earned.beats(best) { best = earned }
+      break
+    }
   }
 
   if @game.position.has_peach and not had_peach and not @game.is_won() {

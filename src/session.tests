@@ -57,10 +57,30 @@ test "a hint names the next move, and doesn't make it" {
 }
 
 test "typing what the hints say earns three stars on every cliff" {
-  var session = Session(each(1..=levels.level_count)), answer = ""
+  var session = Session(each(1..=level_count)), answer = ""
   while session.type_line("hint").cut_text("double on ").1 is some(rest) {
     answer = session.type_line(rest[..1])
   }
 
   expect answer.contains("[***]")
+}
+
+test "any cliff can be chosen by its number" {
+  var session = Session(1)
+  expect session.type_line("cliff {each(-1, 0, 11)}") == "The cliffs are 1 to 10."
+  expect session.type_line("cliff 7") == Session(7).look()
+}
+
+test "the list of cliffs keeps the best climb of each" {
+  var session = Session(1)
+  for line in ["a b c c b a", "restart", "a a a b c c b a", "next"] { _ = session.type_line(line) }
+  for line in ["a a a a a b a c c a b a", "restart", "a a a b a c c a b a"] {
+    _ = session.type_line(line)
+  }
+
+  list = session.type_line("cliffs")
+  expect list.lines()[0] == "   1 [***] Flower-Fruit Mountain (3 hairs, 6 moves)"
+  expect list.lines()[1] == ">  2 [** ] The Water Curtain (2 hairs, 10 moves)"
+  expect list.lines()[2] == "   3 [   ] The Dragon King's Steps"
+  expect list.ends_with("Stars: 5 of 30")
 }
