@@ -1,4 +1,4 @@
-// The ten cliffs, from the easiest to the hardest.
+// The ten cliffs, roughly in order of difficulty.
 import ./puzzle { Budget }
 
 pub data Level { title: Text, story: Text, budget: Budget, sketch: Text }
@@ -89,11 +89,11 @@ const levels: [Level; level_count] = [
     sketch: `
           j
          /|\
-        / h \
+        / | \
        /  |  \
-      g   e   i
+      g   h   i
       |   |   |
-      d   |   f
+      d   e   f
       |   |   |
       a   b   c
       `,
