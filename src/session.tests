@@ -84,3 +84,32 @@ test "the list of cliffs keeps the best climb of each" {
   expect list.lines()[2] == "   3 [   ] The Dragon King's Steps"
   expect list.ends_with("Stars: 5 of 30")
 }
+
+type Step = move(Ledge) | undo | follow_hint
+
+// Which ledges have a double, going only by the picture.
+fn doubles_in(view: Str) -> List<Bool> {
+  "abcdefghijklmnopqrstuvwxyz".char_list().map(name => view.contains("@{name}@"))
+}
+
+test "the rules hold in what's printed" (number: LevelNumber, steps: List<Step>) {
+  var session = Session(number)
+  helpers = session.diagram.cliff.helpers
+  allowance = session.game.puzzle.allowance
+  for step in steps {
+    before = doubles_in(session.view())
+    _ = session.answer(match step {
+      :move(ledge) => :play([ledge % helpers.size])
+      :undo => :undo(1)
+      :follow_hint => :play([best_finish(session.game)[0]])
+    })
+
+    if session.game.is_won() { return }
+    after = doubles_in(session.view())
+    in_hand = allowance - after.count(is_double => is_double)
+    expect session.view().contains("Hairs in hand: {in_hand} of {allowance}")
+    for ledge, needed in helpers {
+      expect before[ledge] == after[ledge] or needed.all(helper => before[helper] and after[helper])
+    }
+  }
+}
