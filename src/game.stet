@@ -2,11 +2,16 @@
 import ./cliff { Ledge, Position, start }
 import ./puzzle { Hairs, Puzzle }
 
+// What undo restores.
+type Snapshot { position: Position, in_hand: Hairs, most_out: Hairs }
+
 pub type Game {
   pub readonly puzzle: Puzzle,
   pub readonly position: Position,
   pub readonly in_hand: Hairs,
+  pub readonly most_out: Hairs,
   pub readonly moves: List<Ledge>,
+  past: List<Snapshot>,
 }
   // No hair is ever gained or lost.
   claim @in_hand + @position.doubles() == @puzzle.allowance
@@ -14,6 +19,14 @@ pub type Game {
   // The moves on record are legal, and they lead to what's on the cliff.
   claim @puzzle.cliff.allows(@puzzle.allowance, start, @moves)
   claim @position == @puzzle.cliff.end(start, @moves)
+  claim @most_out == @puzzle.cliff.peak(@moves)
+
+  // There's a snapshot from just before each move.
+  claim @past.size == @moves.size and every at, snapshot in @past {
+    snapshot.position == @puzzle.cliff.end(start, @moves[..at])
+      and snapshot.in_hand + snapshot.position.doubles() == @puzzle.allowance
+      and snapshot.most_out == @puzzle.cliff.peak(@moves[..at])
+  }
 
   claim every method { @puzzle == old @puzzle }
 
@@ -32,7 +45,7 @@ pub fn Game.new(take puzzle: Puzzle) -> Game {
   claim result.puzzle == old puzzle and result.moves.is_empty()
 
   in_hand = puzzle.allowance
-  Game { puzzle, position: start, in_hand, moves: [] }
+  Game { puzzle, position: start, in_hand, most_out: 0, moves: [], past: [] }
 }
 
 pub fn Game.is_won(self) -> Bool {
@@ -47,8 +60,10 @@ pub fn Game.play(edit self, ledge: Ledge) {
   claim if succeeds { @moves == old @moves + [ledge] } else { self == old self }
 
   if @puzzle.cliff.refusal(@position, @in_hand, ledge) is some(refusal) { fail refusal }
+  @past.push(Snapshot { position: @position, in_hand: @in_hand, most_out: @most_out })
   @in_hand += if @position.occupied[ledge] { 1 } else { -1 }
   @position = @puzzle.cliff.after(@position, ledge)
+  @most_out = max(@most_out, @position.doubles())
   @moves.push(ledge)
 }
 
@@ -58,8 +73,9 @@ pub fn Game.undo(edit self) -> Ledge? {
   claim if result is none { self == old self and @moves.is_empty() }
 
   ledge = try @moves.pop()
-  @in_hand += if @position.occupied[ledge] { 1 } else { -1 }
-  @position = @puzzle.cliff.after(@position, ledge)
-  @position.has_peach = @moves.has(@puzzle.cliff.top())
+  snapshot = @past.remove(@past.size - 1)
+  @position = snapshot.position
+  @in_hand = snapshot.in_hand
+  @most_out = snapshot.most_out
   ledge
 }

@@ -15,7 +15,7 @@ pub fn best_finish(game: Game) -> List<Ledge> {
   )
 
   puzzle = game.puzzle
-  hairs = max(puzzle.cliff.hairs_used(game.moves), puzzle.fewest_hairs)
+  hairs = max(game.most_out, puzzle.fewest_hairs)
   proof peak_is_enough(puzzle.cliff, puzzle.allowance, hairs, game.moves)
   proof never_stuck(game, hairs)
   finish = quickest(puzzle.cliff, hairs, game.position)

@@ -40,7 +40,7 @@ pub fn rate(game: Game) -> Rating? {
 
   if not game.is_won() { return none }
   puzzle = game.puzzle
-  hairs = puzzle.cliff.hairs_used(game.moves)
+  hairs = game.most_out
   proof peak_is_enough(puzzle.cliff, puzzle.allowance, hairs, game.moves)
   best = quickest(puzzle.cliff, hairs, start) else panic("the player has just found a solution")
   Rating {

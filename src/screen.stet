@@ -14,12 +14,11 @@ pub fn board(diagram: Diagram, game: Game) -> Text {
   places = legal.filter(ledge => not game.position.occupied[ledge])
   recalls = legal.filter(ledge => game.position.occupied[ledge])
   hairs = "Hairs in hand: {game.in_hand} of {game.puzzle.allowance}"
-  most_out = game.puzzle.cliff.hairs_used(game.moves)
   peach = if game.position.has_peach { "   Peach: picked" } else { "" }
   """
     {diagram.draw(game.position)}
 
-    {hairs}   Most out at once: {most_out}   Moves: {game.moves.size}{peach}
+    {hairs}   Most out at once: {game.most_out}   Moves: {game.moves.size}{peach}
     Can place: {letters(places)}   Can recall: {letters(recalls)}
     """
 }

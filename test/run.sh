@@ -8,3 +8,10 @@ next
 a b a c c a b a
 END
 test "$(grep -c 'Great Sage' out)" = 2
+
+# A line of a million moves is counted exactly, and can be taken back.
+awk 'BEGIN { for (i = 0; i < 1000000; i++) printf "a "; print "" }' > fidgets
+{ cat fidgets; echo 'a b c c b a'; } | "$PROGRAM" > out
+grep -q 'Moves: 1000006, but it can be done in 6' out
+{ cat fidgets; echo 'undo 1000000'; echo 'a b c c b a'; } | "$PROGRAM" > out
+grep -q 'Great Sage' out
