@@ -16,3 +16,16 @@
 5. A move that the rules allow is never refused, and a refused move costs me nothing.
 6. I can't get stuck, and a hint leads to a win.
 7. The rating is fair: I only lose a star if a better climb really exists.
+
+## Other rules
+- The peach is picked as soon as a double lands on the top ledge. That takes no extra move.
+- A double stays where he is when his helpers leave. A ledge with no helpers is always open.
+- A line of moves stops at the first refusal or at a win. The earlier moves stand, and the rest are
+  listed as not played. A line that isn't understood plays nothing.
+- Once a cliff is won, it takes no more moves until the player undoes or restarts.
+- Undo and hints are free. Undo also restores the move count, the most hairs out and the peach.
+- A hint aims for the fewest hairs, unless the player has already had more than that out at once.
+- `restart`, `next` and `cliff N` drop the climb in progress. Every cliff is open from the start.
+- A cliff's best rating has the most stars, then the fewest hairs, then the fewest moves. Ratings
+  last until the program ends, and nothing is saved.
+- A blank line shows the cliff again, and the end of input ends the game.
