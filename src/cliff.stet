@@ -63,10 +63,6 @@ pub fn Cliff.legal_moves(self, hairs: Int, position: Position) -> List<Ledge> {
   in_hand = hairs - position.doubles()
   var moves = List<Ledge>()
   for ledge in 0..@helpers.size {
-    invariant every other: Ledge {
-      moves.has(other) == (other < ledge and @is_legal(hairs, position, other))
-    }
-
     if @refusal(position, in_hand, ledge) is none { moves.push(ledge) }
   }
 

@@ -41,15 +41,7 @@ pub proof fn never_stuck(game: Game, hairs: Int) {
   } by {
     spare_hairs_do_no_harm(puzzle.cliff, puzzle.fewest_hairs, hairs, start, attempt.moves)
     retrace(puzzle.cliff, hairs, game.moves, attempt.moves)
-    gives_hope(puzzle.cliff, hairs, game.position, Attempt {
-      moves: game.moves.reversed() + attempt.moves,
-    })
   }
-}
-
-proof fn gives_hope(cliff: Cliff, hairs: Int, from: Position, attempt: Attempt) {
-  require cliff.is_solution(hairs, from, attempt.moves)
-  claim not is_hopeless(cliff, hairs, from)
 }
 
 proof fn retrace(cliff: Cliff, hairs: Int, played: [Ledge], solution: [Ledge]) {

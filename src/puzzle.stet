@@ -35,8 +35,6 @@ fn find_fewest_hairs(cliff: Cliff) -> Hairs {
   claim every fewer in 0..result { is_hopeless(cliff, fewer, start) }
 
   for hairs in 0..=cliff.helpers.size {
-    invariant every fewer in 0..hairs { is_hopeless(cliff, fewer, start) }
-
     if quickest(cliff, hairs, start) is not none { return hairs }
   }
 

@@ -31,6 +31,8 @@ pub fn quickest(cliff: Cliff, hairs: Int, from: Position) -> List<Ledge>? {
     invariant depth >= 0 and seen.has(from)
     invariant are_routes(cliff, hairs, from, frontier, depth)
     invariant is_explored(cliff, hairs, seen, frontier)
+
+    // Nothing nearer has been missed, which is why the first win to be found is the quickest.
     invariant covers(cliff, hairs, from, seen, depth)
     invariant every moves: List<Ledge> {
       if cliff.is_solution(hairs, from, moves) { moves.size >= depth }
