@@ -77,19 +77,20 @@ pub fn verdict(rating: Rating) -> Text {
   }
 
   moves = if rating.has_move_star() {
-    "the fewest possible"
+    "the fewest possible with {rating.hairs} hairs"
   } else {
-    "but it can be done in {rating.fewest_moves}"
+    "but it can be done in {rating.fewest_moves} with {rating.hairs} hairs"
   }
 
+  title = rank(rating.has_hair_star(), rating.has_move_star())
   """
     Every hair is back in place, and the peach is delicious.
 
       {stars(1, 1)} Peach: picked
       {stars(Int(rating.has_hair_star()), 1)} Hairs: {rating.hairs}, {hairs}
-      {stars(Int(rating.has_move_star()), 1)} Moves: {rating.moves}, {moves} with {rating.hairs} hairs
+      {stars(Int(rating.has_move_star()), 1)} Moves: {rating.moves}, {moves}
 
-    {stars(rating.stars(), 3)} Heaven names you {rank(rating.has_hair_star(), rating.has_move_star())}.
+    {stars(rating.stars(), 3)} Heaven names you {title}.
     """
 }
 
