@@ -2,8 +2,8 @@
 
 ## Open questions
 - Is the allowance the fewest hairs that will do? The spec only says that it comes from a complete
-  solution. If it were always the fewest, there would be nothing to rate about hairs. So the early
-  cliffs allow just the fewest, and the later ones take their allowance from a quicker solution
+  solution. If it were always the fewest, there would be nothing to rate about hairs. So five of the
+  cliffs allow just the fewest, and the other five take their allowance from a quicker solution
   that needs one hair more.
 - How do hairs weigh against moves? Saving a hair costs moves, so here moves are judged against the
   best climb with as many hairs as the player used.
