@@ -15,9 +15,24 @@ pub fn Rating.has_hair_star(self) -> Bool { @hairs == @fewest_hairs }
 pub fn Rating.has_move_star(self) -> Bool { @moves == @fewest_moves }
 
 // The first star is for the peach.
-pub fn Rating.stars(self) -> Int { 1 + Int(@has_hair_star()) + Int(@has_move_star()) }
+pub fn Rating.stars(self) -> Int {
+  claim 1 <= result <= 3
+  claim (result == 3) == (@has_hair_star() and @has_move_star())
+  claim (result > 1) == (@has_hair_star() or @has_move_star())
+
+  1 + Int(@has_hair_star()) + Int(@has_move_star())
+}
+
+// Stars come first, then hairs, and then moves.
+pub spec fn Rating.is_as_good_as(self, other: Rating) -> Bool {
+  if @stars() != other.stars() { return @stars() > other.stars() }
+  if @hairs != other.hairs { return @hairs < other.hairs }
+  @moves <= other.moves
+}
 
 pub fn Rating.beats(self, other: Rating) -> Bool {
+  claim result == not other.is_as_good_as(self)
+
   (-@stars(), @hairs, @moves) < (-other.stars(), other.hairs, other.moves)
 }
 

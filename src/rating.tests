@@ -29,3 +29,19 @@ test "there's a star each for the peach, the hairs and the moves" {
   expect rate_ladder([0, 0, 0, 1, 0, 2, 2, 0, 1, 0])?.stars() == 2
   expect rate_ladder([0, 1, 0, 2, 2, 0, 1, 0])?.stars() == 3
 }
+
+test "ratings are ordered by stars, then by hairs, and then by moves" {
+  best_first = [
+    Rating { hairs: 4, fewest_hairs: 4, moves: 16, fewest_moves: 16 },
+    Rating { hairs: 4, fewest_hairs: 4, moves: 18, fewest_moves: 16 },
+    Rating { hairs: 4, fewest_hairs: 4, moves: 20, fewest_moves: 16 },
+    Rating { hairs: 5, fewest_hairs: 4, moves: 14, fewest_moves: 14 },
+    Rating { hairs: 6, fewest_hairs: 4, moves: 12, fewest_moves: 12 },
+    Rating { hairs: 5, fewest_hairs: 4, moves: 16, fewest_moves: 14 },
+    Rating { hairs: 6, fewest_hairs: 4, moves: 14, fewest_moves: 12 },
+  ]
+
+  place = each(0..best_first.size)
+  other_place = each(0..best_first.size)
+  expect best_first[place].beats(best_first[other_place]) == (place < other_place)
+}

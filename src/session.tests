@@ -85,6 +85,19 @@ test "the list of cliffs keeps the best climb of each" {
   expect list.ends_with("Stars: 5 of 30")
 }
 
+test "of two climbs with as many stars, the one with fewer hairs is kept" {
+  quick = "a b d a c e f f e c a d b a"
+  lean = "a a a b d a c e c f f c e c a d b a"
+  var session = Session(3)
+  for line in each([quick, "restart", lean], [lean, "restart", quick]) {
+    _ = session.type_line(line)
+    expect line == "restart" or rate(session.game)?.stars() == 2
+  }
+
+  list = session.type_line("cliffs")
+  expect list.lines()[2] == ">  3 [** ] The Dragon King's Steps (4 hairs, 18 moves)"
+}
+
 type Step = move(Ledge) | undo | follow_hint
 
 // Which ledges have a double, going only by the picture.
