@@ -1,6 +1,6 @@
 // A cliff with its hair allowance, which can only be set by solving the cliff.
 import ./cliff { Cliff, Ledge, max_ledges, peak_is_enough, start }
-import ./solver { is_hopeless, quickest }
+import ./solver { is_fewest_hairs, quickest }
 
 pub type Hairs = Int where 0 <= it <= max_ledges
 
@@ -12,8 +12,7 @@ pub type Puzzle {
 }
   // The allowance is what a complete solution uses, cleanup included.
   claim @cliff.is_solution(@allowance, start, @solution) and @allowance == @cliff.peak(@solution)
-  claim not is_hopeless(@cliff, @fewest_hairs, start)
-  claim every fewer in 0..@fewest_hairs { is_hopeless(@cliff, fewer, start) }
+  claim is_fewest_hairs(@cliff, @fewest_hairs)
 
 // Which solution the allowance comes from: the quickest with this many more than the fewest hairs.
 pub table Budget | spare_hairs: Int {
@@ -31,8 +30,7 @@ pub fn Puzzle.solve(cliff: Cliff, budget: Budget) -> Puzzle {
 }
 
 fn find_fewest_hairs(cliff: Cliff) -> Hairs {
-  claim not is_hopeless(cliff, result, start)
-  claim every fewer in 0..result { is_hopeless(cliff, fewer, start) }
+  claim is_fewest_hairs(cliff, result)
 
   for hairs in 0..=cliff.helpers.size {
     if quickest(cliff, hairs, start) is not none { return hairs }

@@ -1,7 +1,7 @@
 // Rates a finished climb by its hairs and its moves.
 import ./cliff { Ledge, peak_is_enough, start }
 import ./game { Game }
-import ./solver { is_hopeless, is_quickest, quickest }
+import ./solver { is_fewest_hairs, is_hopeless, is_quickest, quickest }
 
 pub data Rating {
   hairs: Int,  // the most doubles that were out at once
@@ -51,6 +51,18 @@ pub fn rate(game: Game) -> Rating? {
 
   claim if result is some(rating) {
     rating.has_move_star() == is_quickest(climbed, rating.hairs, start, game.moves)
+  }
+
+  // "It can be done with 4" and "it can be done in 14" are true, and neither can be bettered.
+  claim if result is some(rating) { is_fewest_hairs(climbed, rating.fewest_hairs) }
+  claim if result is some(rating) {
+    any climb: List<Ledge> {
+      is_quickest(climbed, rating.hairs, start, climb) and climb.size == rating.fewest_moves
+    }
+  }
+
+  claim if result is some(rating) {
+    rating.fewest_hairs <= rating.hairs and rating.fewest_moves <= rating.moves
   }
 
   if not game.is_won() { return none }

@@ -19,6 +19,13 @@ test "moves are judged against the best climb with as many hairs" {
     == Rating { hairs: 2, fewest_hairs: 2, moves: 8, fewest_moves: 8 }
 }
 
+test "a climb that misses a star is told the best that can be done" {
+  expect rate_ladder([0, 0, 0, 0, 0, 1, 2, 2, 1, 0])
+    == Rating { hairs: 3, fewest_hairs: 2, moves: 10, fewest_moves: 6 }
+  expect rate_ladder([0, 0, 0, 0, 0, 1, 0, 2, 2, 0, 1, 0])
+    == Rating { hairs: 2, fewest_hairs: 2, moves: 12, fewest_moves: 8 }
+}
+
 test "a hair that's only used in the cleanup still counts" {
   expect rate_ladder([0, 1, 0, 2, 0, 2, 1, 0])?.hairs == 3
 }

@@ -1,5 +1,5 @@
 // Finds the shortest complete solution, by a breadth-first search of the positions.
-import ./cliff { Cliff, Ledge, Position }
+import ./cliff { Cliff, Ledge, Position, start }
 
 // The moves that first reached each of some positions.
 type Routes = Map<Position, List<Ledge>>
@@ -15,6 +15,12 @@ pub spec data Attempt { moves: List<Ledge> }
 
 pub spec fn is_hopeless(cliff: Cliff, hairs: Int, from: Position) -> Bool {
   every attempt: Attempt { not cliff.is_solution(hairs, from, attempt.moves) }
+}
+
+// The cliff can be solved with this many hairs, and with no fewer.
+pub spec fn is_fewest_hairs(cliff: Cliff, hairs: Int) -> Bool {
+  not is_hopeless(cliff, hairs, start)
+    and every fewer in 0..hairs { is_hopeless(cliff, fewer, start) }
 }
 
 // Returns the fewest moves that win from this position, or none if there are too few hairs.

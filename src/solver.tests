@@ -1,5 +1,3 @@
-import ./cliff { start }
-
 fn ladder(rungs: Int) -> Cliff {
   var helpers: List<List<Ledge>> = [[]]
   for rung in 1..rungs { helpers.push([rung - 1]) }
