@@ -47,9 +47,28 @@ pub spec fn Cliff.is_legal(self, hairs: Int, position: Position, ledge: Ledge) -
 
 pub type Refusal = no_such_ledge | missing_helpers | no_hairs
 
+// Whether this is why the move can't be made. Hairs are only blamed if nothing else is in the way.
+pub spec fn Cliff.is_reason(
+  self,
+  hairs: Int,
+  position: Position,
+  ledge: Ledge,
+  refusal: Refusal,
+) -> Bool {
+  match refusal {
+    :no_such_ledge => ledge >= @helpers.size
+    :missing_helpers => ledge < @helpers.size
+      and any helper in @helpers[ledge] { not position.occupied[helper] }
+    :no_hairs =>
+      @has_helpers(position, ledge) and not position.occupied[ledge] and position.doubles() >= hairs
+  }
+}
+
 // Says why a move can't be made, or returns none if it can.
 pub fn Cliff.refusal(self, position: Position, in_hand: Int, ledge: Ledge) -> Refusal? {
-  claim (result is none) == @is_legal(in_hand + position.doubles(), position, ledge)
+  spec hairs = in_hand + position.doubles()
+  claim (result is none) == @is_legal(hairs, position, ledge)
+  claim if result is some(refusal) { @is_reason(hairs, position, ledge, refusal) }
 
   if not @has_ledge(ledge) { return :no_such_ledge }
   if not @helpers[ledge].all(helper => position.occupied[helper]) { return :missing_helpers }

@@ -23,6 +23,12 @@ test "a double needs a hair and a ledge" {
   expect arch.refusal(start, 3, 3) == :no_such_ledge
 }
 
+test "hairs are only blamed if nothing else is in the way" {
+  expect arch.refusal(position_after([0]), 0, 2) == :missing_helpers
+  expect arch.refusal(position_after([0, 1, 2, 0]), 0, 2) == :missing_helpers
+  expect arch.refusal(position_after([0]), 0, 3) == :no_such_ledge
+}
+
 test "a win takes both the peach and the cleanup" {
   expect not position_after([0, 0]).is_won()
   expect not position_after([0, 1, 2, 2, 1]).is_won()

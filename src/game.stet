@@ -1,5 +1,5 @@
 // One attempt at a puzzle. Only this module can move a hair or a double.
-import ./cliff { Ledge, Position, start }
+import ./cliff { Ledge, Position, Refusal, start }
 import ./puzzle { Hairs, Puzzle }
 
 // What undo restores.
@@ -58,6 +58,9 @@ pub fn Game.is_won(self) -> Bool {
 pub fn Game.play(edit self, ledge: Ledge) {
   claim succeeds == @puzzle.cliff.is_legal(@puzzle.allowance, old @position, ledge)
   claim if succeeds { @moves == old @moves + [ledge] } else { self == old self }
+  claim if fails Refusal(refusal) {
+    @puzzle.cliff.is_reason(@puzzle.allowance, @position, ledge, refusal)
+  }
 
   if @puzzle.cliff.refusal(@position, @in_hand, ledge) is some(refusal) { fail refusal }
   @past.push(Snapshot { position: @position, in_hand: @in_hand, most_out: @most_out })

@@ -40,6 +40,8 @@ fn describe_move(game: Game, ledge: Ledge) -> Text {
 }
 
 pub fn refused(game: Game, ledge: Ledge, refusal: Refusal) -> Text {
+  proved require game.puzzle.cliff.is_reason(game.puzzle.allowance, game.position, ledge, refusal)
+
   reason = match refusal {
     :no_such_ledge => "the ledges here are a to {letter(game.puzzle.cliff.top())}"
     :no_hairs => "you have no hair left"
