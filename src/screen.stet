@@ -10,6 +10,8 @@ pub fn heading(number: LevelNumber) -> Text {
 }
 
 pub fn board(diagram: Diagram, game: Game) -> Text {
+  proved require diagram.cliff == game.puzzle.cliff
+
   legal = game.puzzle.cliff.legal_moves(game.puzzle.allowance, game.position)
   places = legal.filter(ledge => not game.position.occupied[ledge])
   recalls = legal.filter(ledge => game.position.occupied[ledge])

@@ -15,8 +15,16 @@ pub type Session {
   game: Game,
   best: Map<LevelNumber, Rating> = Map(),
 }
+  // The game is played on the cliff that's drawn, which is the one that the heading names.
+  claim @game.puzzle.cliff == @diagram.cliff
+  claim @diagram == Diagram.parse(level(@number).sketch)
+  claim @game.puzzle.budget == level(@number).budget
 
 pub fn Session.new(number: LevelNumber) -> Session {
+  claim if succeeds {
+    result.number == number and result.game.moves.is_empty() and result.best.is_empty()
+  }
+
   drawn = Diagram.parse(level(number).sketch)
   fresh = Game(Puzzle.solve(drawn.cliff, level(number).budget))
   Session { number, diagram: drawn, game: fresh }
