@@ -1,5 +1,5 @@
 // One sitting at the game: it takes commands, and answers each with text.
-import ./cliff { Ledge }
+import ./cliff { Ledge, start }
 import ./command { Command, Count }
 import ./diagram { Diagram }
 import ./game { Game }
@@ -20,6 +20,8 @@ pub type Session {
   claim @diagram == Diagram.parse(level(@number).sketch)
   claim @game.puzzle.budget == level(@number).budget
 
+  claim has_no_move_after_a_win(@game)
+
 pub fn Session.new(number: LevelNumber) -> Session {
   claim if succeeds {
     result.number == number and result.game.moves.is_empty() and result.best.is_empty()
@@ -39,6 +41,17 @@ fn Session.view(self) -> Text {
 }
 
 pub fn Session.answer(edit self, typed: Command) -> Text {
+  // A command either begins a cliff afresh, or stays with the climb that's in progress.
+  claim if destination(old @number, typed) is some(number) and 1 <= number <= level_count {
+    if succeeds { @number == number and @game.moves.is_empty() }
+  } else {
+    succeeds and @number == old @number and match typed {
+      :play(ledges) => is_line_played(old @game, ledges, @game)
+      :undo(count) => is_undone(old @game, count, @game)
+      else => identical(self, old self)
+    }
+  }
+
   match typed {
     :play(ledges) => @play(ledges)
     :undo(count) => @undo(count)
@@ -54,6 +67,36 @@ pub fn Session.answer(edit self, typed: Command) -> Text {
   }
 }
 
+// The cliff that a command asks for, which may not exist.
+pub spec fn destination(current: Int, typed: Command) -> Int? {
+  match typed {
+    :restart => current
+    :next => current + 1
+    :go_to(number) => number
+    else => none
+  }
+}
+
+pub spec fn has_no_move_after_a_win(climb: Game) -> Bool {
+  every at in 0..climb.moves.size {
+    not climb.puzzle.cliff.end(start, climb.moves[..at]).is_won()
+  }
+}
+
+// Just the line's moves were made, in order, and only a win or an illegal move cut them short.
+pub spec fn is_line_played(before: Game, ledges: [Ledge], after: Game) -> Bool {
+  played = after.moves.size - before.moves.size
+  0 <= played <= ledges.size
+    and after.moves == before.moves + ledges[..played]
+    and if played < ledges.size and not after.position.is_won() {
+      not after.puzzle.cliff.is_legal(after.puzzle.allowance, after.position, ledges[played])
+    }
+}
+
+pub spec fn is_undone(before: Game, count: Count, after: Game) -> Bool {
+  after.moves == before.moves[..max(before.moves.size - count, 0)]
+}
+
 fn Session.enter(edit self, number: LevelNumber) -> Text {
   self = Session { ..Session(number), best: @best }
   @look()
@@ -61,10 +104,16 @@ fn Session.enter(edit self, number: LevelNumber) -> Text {
 
 // Plays the moves in turn, until one is refused or the game is won.
 fn Session.play(edit self, ledges: [Ledge]) -> Text {
+  claim @number == old @number and is_line_played(old @game, ledges, @game)
+
   if @game.is_won() { return screen.onward(@number) }
   had_peach = @game.position.has_peach
   var played = 0, notes = List<Text>()
-  for ledge in ledges {
+  for at, ledge in ledges {
+    invariant played == at and @game.moves == (old @game).moves + ledges[..at]
+    invariant @game.puzzle == (old @game).puzzle and not @game.position.is_won()
+    invariant has_no_move_after_a_win(@game)
+
     @game.play(ledge) catch refusal {
       notes.push(screen.refused(@game, ledge, refusal))
       break
@@ -88,6 +137,8 @@ fn Session.play(edit self, ledges: [Ledge]) -> Text {
 
 // Takes back this many moves, or all of them if there are fewer.
 fn Session.undo(edit self, count: Count) -> Text {
+  claim @number == old @number and is_undone(old @game, count, @game)
+
   var undone = 0
   while undone < count and @game.undo() is not none { undone += 1 }
   if undone == 0 { return "There's no move to take back." }
