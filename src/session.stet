@@ -22,6 +22,19 @@ pub type Session {
 
   claim has_no_move_after_a_win(@game)
 
+  // Every win counts toward its cliff's best rating, and a best rating never gets worse.
+  claim if rate(@game) is some(earned) { has_as_good(@best, @number, earned) }
+  claim every method {
+    every number, earlier in old @best { has_as_good(@best, number, earlier) }
+  }
+
+  // A best rating only changes to one that has just been earned, on that cliff.
+  claim every method {
+    every number, kept in @best {
+      (old @best).get(number) == kept or (number == @number and rate(@game) == kept)
+    }
+  }
+
 pub fn Session.new(number: LevelNumber) -> Session {
   claim if succeeds {
     result.number == number and result.game.moves.is_empty() and result.best.is_empty()
@@ -95,6 +108,14 @@ pub spec fn is_line_played(before: Game, ledges: [Ledge], after: Game) -> Bool {
 
 pub spec fn is_undone(before: Game, count: Count, after: Game) -> Bool {
   after.moves == before.moves[..max(before.moves.size - count, 0)]
+}
+
+pub spec fn has_as_good(
+  best: Map<LevelNumber, Rating>,
+  number: LevelNumber,
+  other: Rating,
+) -> Bool {
+  best.get(number) is some(kept) and kept.is_as_good_as(other)
 }
 
 fn Session.enter(edit self, number: LevelNumber) -> Text {
