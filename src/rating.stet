@@ -69,7 +69,11 @@ pub fn rate(game: Game) -> Rating? {
   puzzle = game.puzzle
   hairs = game.most_out
   proof peak_is_enough(puzzle.cliff, puzzle.allowance, hairs, game.moves)
-  best = quickest(puzzle.cliff, hairs, start) else panic("the player has just found a solution")
+  found = quickest(puzzle.cliff, hairs, start)
+
+  // This shows that the panic can't happen.
+  prove found is not none
+  best = found else panic("the player has just found a solution")
   Rating {
     hairs,
     fewest_hairs: puzzle.fewest_hairs,
