@@ -3,16 +3,16 @@ import ./cliff { Cliff, Ledge, Position, peak_is_enough, start }
 import ./game { Game }
 import ./solver { Attempt, is_hopeless, is_quickest, quickest }
 
-// Returns the quickest finish that spends no more hairs than the player has to, or already has.
+// The best finish is the quickest that spends no more hairs than the player has to, or already has.
+pub spec fn is_best_finish(game: Game, moves: [Ledge]) -> Bool {
+  puzzle = game.puzzle
+  hairs = max(puzzle.cliff.peak(game.moves), puzzle.fewest_hairs)
+  puzzle.cliff.is_solution(puzzle.allowance, game.position, moves)
+    and is_quickest(puzzle.cliff, hairs, game.position, moves)
+}
+
 pub fn best_finish(game: Game) -> List<Ledge> {
-  spec climbed = game.puzzle.cliff
-  claim climbed.is_solution(game.puzzle.allowance, game.position, result)
-  claim is_quickest(
-    climbed,
-    max(climbed.peak(game.moves), game.puzzle.fewest_hairs),
-    game.position,
-    result,
-  )
+  claim is_best_finish(game, result)
 
   puzzle = game.puzzle
   hairs = max(game.most_out, puzzle.fewest_hairs)

@@ -2,6 +2,7 @@
 import ./cliff { Ledge, Refusal }
 import ./diagram { Diagram, letter }
 import ./game { Game }
+import ./hint { is_best_finish }
 import ./levels { LevelNumber, level, level_count }
 import ./rating { Rating }
 
@@ -59,6 +60,10 @@ pub fn refused(game: Game, ledge: Ledge, refusal: Refusal) -> Text {
 }
 
 pub fn advice(game: Game, ledge: Ledge, moves_left: Int) -> Text {
+  proved require any finish: List<Ledge> {
+    is_best_finish(game, finish) and finish.first() == ledge and finish.size == moves_left
+  }
+
   distance = moves_left.with_noun("move", "moves")
   "Guanyin whispers: {describe_move(game, ledge)}. Her way home takes {distance}."
 }
