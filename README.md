@@ -25,7 +25,7 @@ commands are `undo`, `undo N`, `hint`, `look`, `restart`, `next`, `cliffs`, `cli
     echo 'a b c c b a' | tmp/main
 
 To add a cliff, draw it in src/levels.stet and raise `level_count`. Its helpers are read from the
-drawing, and its allowance is found by solving it. src/levels.tests has a line for each cliff.
+drawing, and its allowance is found by solving it. src/model.tests has a line for each cliff.
 
 ## What's proved
 

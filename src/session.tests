@@ -1,3 +1,6 @@
+import ./diagram { letter }
+import ./model { Model }
+
 fn Session.type_line(edit self, line: Str) -> Text {
   @answer(command.parse(line) else panic("the test typed nonsense"))
 }
@@ -125,4 +128,62 @@ test "the rules hold in what's printed" (number: LevelNumber, steps: List<Step>)
       expect before[ledge] == after[ledge] or needed.all(helper => before[helper] and after[helper])
     }
   }
+}
+
+// Random moves seldom get far, so a line can begin with some or all of a solution.
+type Lead = nothing | hints(u8) | all_hints | quickest_climb
+type Turn = play(Lead, List<Ledge>) | undo(Count) | look | restart | next | go_to(LevelNumber)
+
+// The strays may name one ledge more than the cliff has. A line always has a move.
+fn Session.line_of(self, lead: Lead, strays: [Ledge]) -> List<Char> {
+  var ledges: List<Ledge> = match lead {
+    :nothing => []
+    :hints(count) => copy best_finish(@game).first_items(count)
+    :all_hints => best_finish(@game)
+    :quickest_climb => copy @game.puzzle.solution
+  }
+
+  for stray in strays { ledges.push(stray % (@diagram.cliff.helpers.size + 1)) }
+  if ledges.is_empty() { ['a'] } else { ledges.map(letter) }
+}
+
+fn compare_with_model(first: LevelNumber, turns: [Turn]) {
+  var session = Session(first), plain = Model(first)
+  for turn in turns {
+    match turn {
+      :play(lead, strays) => {
+        line = session.line_of(lead, strays)
+        expect session.type_line(line.map(name => "{name}").join(" ")) == plain.play(line)
+      }
+      :undo(count) => expect session.type_line("undo {count}") == plain.undo(count)
+      :look => expect session.type_line("look") == plain.look()
+      :restart => expect session.type_line("restart") == plain.restart()
+      :next => expect session.type_line("next") == plain.next()
+      :go_to(number) => expect session.type_line("cliff {number}") == plain.go_to(number)
+    }
+
+    expect session.type_line("cliffs") == plain.list_cliffs()
+  }
+}
+
+test "every answer is the model's" (first: LevelNumber, turns: List<Turn>) {
+  compare_with_model(first, turns)
+}
+
+test "each cliff's wasteful, quick and lean climbs are answered as the model says" {
+  compare_with_model(each(1..=level_count), [
+    :play(:nothing, [0, 0]),
+    :play(:quickest_climb, []),
+    :restart,
+    :play(:quickest_climb, [0]),
+    :undo(99),
+    :play(:nothing, [0, 0]),
+    :play(:all_hints, []),
+    :restart,
+    :play(:all_hints, []),
+    :undo(2),
+    :play(:nothing, [0, 0]),
+    :play(:all_hints, []),
+    :next,
+  ])
 }
