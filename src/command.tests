@@ -12,3 +12,24 @@ test "undo takes a positive count" {
   expect parse("undo") == :undo(1) and parse("undo 12") == :undo(12)
   expect parse(each("undo 0", "undo -1", "undo a", "undo 99999999999999999999")) is none
 }
+
+test parse {
+  "look"    => :look
+  "hint"    => :hint
+  "restart" => :restart
+  "next"    => :next
+  "cliffs"  => :list_cliffs
+  "cliff"   => :list_cliffs
+  "cliff 7" => :go_to(7)
+  "cliff a" => none
+  "help"    => :help
+  "?"       => :help
+  "quit"    => :quit
+  "exit"    => :quit
+}
+
+test "a line of letters is just those moves, in order" (first: Ledge, rest: List<Ledge>) {
+  ledges = [first] + rest
+  names = ledges.map(ledge => "abcdefghijklmnopqrstuvwxyz"[ledge..ledge + 1])
+  expect parse(names.join(" ")) == :play(ledges)
+}

@@ -35,3 +35,28 @@ test "nonsense gets a pointer to the help" with scenarios {
     expect run_command("", input: [0xff]).stdout.ends_with("or type \"help\".\n\n")
   })
 }
+
+fn output_for(input: Str) -> Text { run_command("", input: input).stdout }
+
+test "a line that isn't understood plays nothing, and the climb goes on" with scenarios {
+  with_game(() => {
+    before = output_for("a b\n")
+    rest = output_for("a b\nc c b a\n").trim_prefix(before)
+    pointer = `Type ledge letters with spaces between them, as in "a b a", or type "help".`
+    expect rest.contains("[***]")
+    expect output_for("a b\nc cb a\nc c b a\n") == "{before}\n{pointer}\n\n{rest}"
+  })
+}
+
+test "a blank line shows the cliff, and the last line needs no newline" with scenarios {
+  with_game(() => {
+    expect output_for("\nhelp") == "{output_for("")}\n{Session(1).look()}\n\n\n{command.help}\n\n"
+  })
+}
+
+test "a stray argument is refused" with scenarios {
+  with_game(() => {
+    run = run_command("7")
+    expect run.exit_code == 2 and run.stdout == ""
+  })
+}

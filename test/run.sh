@@ -15,3 +15,9 @@ awk 'BEGIN { for (i = 0; i < 1000000; i++) printf "a "; print "" }' > fidgets
 grep -q 'Moves: 1000006, but it can be done in 6' out
 { cat fidgets; echo 'undo 1000000'; echo 'a b c c b a'; } | "$PROGRAM" > out
 grep -q 'Great Sage' out
+
+# Input that can't be read is an error, and not just the end of the game.
+status=0
+"$PROGRAM" < . > out 2> errors || status=$?
+test "$status" = 1
+grep -q 'standard input' errors
