@@ -63,6 +63,11 @@ fn find_ledges(rows: [Text]) -> List<Spot> {
     in_order.push(spots.get(ledge) else fail BadSketch.bad_letters)
   }
 
+  // Two ledges mustn't share the blank between them, or one would be drawn over the other.
+  for spot in in_order {
+    if in_order.has(Spot { ..spot, column: spot.column + 2 }) { fail BadSketch.crowded_ledge }
+  }
+
   in_order
 }
 

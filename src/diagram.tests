@@ -22,6 +22,16 @@ test "a sketch with a slip in it is rejected" {
   expect parse(["ab"]) fails :crowded_ledge
 }
 
+test "two ledges can't share a column, where one would hide the other's double" {
+  expect parse([each("a b", "b a")]) fails :crowded_ledge
+  apart = parse(["a  b"])
+  expect apart.draw(apart.cliff.after(start, 0)).ends_with("@a@_b_")
+}
+
+test "a helper that two lines lead to is listed once" {
+  expect parse([" b", ` |\`, " | |", " |/", " a"]).cliff.helpers[1] == [0]
+}
+
 test "the picture shows the doubles, and the peach until it's picked" {
   diagram = parse(["b", "|", "a"])
   boosted = diagram.cliff.after(start, 0)
