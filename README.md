@@ -25,7 +25,8 @@ commands are `undo`, `undo N`, `hint`, `look`, `restart`, `next`, `cliffs`, `cli
     echo 'a b c c b a' | tmp/main
 
 To add a cliff, draw it in src/levels.stet and raise `level_count`. Its helpers are read from the
-drawing, and its allowance is found by solving it. src/model.tests has a line for each cliff.
+drawing, and its allowance is found by solving it. Its budget is tight, or roomy if it may have a
+spare hair. src/model.tests has a line for each cliff.
 
 ## What's proved
 
@@ -33,16 +34,41 @@ For any cliff of up to 26 ledges:
 
 - Hairs in hand plus doubles on ledges always equal the starting number.
 - No move or undo makes a double appear or leave unless all of its helpers are in place.
-- The allowance is just the number of hairs that a complete solution uses, cleanup included.
+- The allowance is just the number of hairs that a complete solution uses, cleanup included. A tight
+  cliff allows the fewest that will do. A roomy one allows at most one more, and does allow it
+  whenever that would save a move.
 - The game is won exactly when a double has been on the top ledge and every hair is in hand.
-- A move is refused exactly when it's illegal, and then it changes nothing.
-- You can't get stuck. The finish that a hint is taken from wins within the allowance, and is the
-  shortest with the hairs that it may use.
+- Until then, a move is refused exactly when it's illegal. A refusal changes nothing, and its reason
+  is true: there's no such ledge, a helper is missing, or all that's lacking is a hair.
+- You can't get stuck. A hint's move and distance are those of a finish that wins within the
+  allowance, and is the shortest with the hairs that it may use.
 - The star for hairs is withheld exactly when fewer hairs would do, and the star for moves exactly
-  when a shorter solution exists with no more hairs.
+  when a shorter solution exists with no more hairs. The stars are added up correctly.
+- The numbers behind "it can be done with 4" and "it can be done in 14 with 5 hairs" can be reached,
+  and can't be bettered.
+
+For any series of commands:
+
+- The game is played on the cliff that's read from the chosen cliff's drawing, with its budget.
+- A line plays just its moves, in order, up to the first refusal or win. While a cliff is won, it
+  takes no more moves.
+- `undo N` takes back the last N moves, or all of them if there are fewer. `restart`, `next` and
+  `cliff N` begin the right cliff afresh, if it exists. No other command changes anything.
+- A cliff's best rating was earned on that cliff, is as good as every win there, and never gets
+  worse. Stars count first, then hairs, then moves.
+
+The proofs begin once a line has been read as a command, and stop before an answer is put into
+words. They're about calls that return, so they don't rule out a crash or a search that never ends.
 
 ## What's only tested
 
-Reading helpers from a drawing, understanding commands and passing them to the game, everything
-that's printed, adding up the stars and keeping the best ratings. So is the fact that the search
-finishes, and finds a solution for each cliff.
+- Everything that's printed, including the picture, which helpers a refusal names, and which moves
+  are listed as not played. The answers are compared, letter for letter, with those of a plain model
+  (src/model.tests), on generated play and on a tour of each cliff. Hints, help and the answers to
+  odd input have example tests.
+- Understanding a typed line, and main's loop, which passes it on and prints the answer.
+- That each drawing can be read, and gives the helpers that a person sees in it.
+- That the search finishes, and finds a solution for each cliff. Finding one is also checked at run
+  time, whenever a cliff is begun.
+- The one-line definitions that the claims share with the code, such as which ledge is the top, how
+  doubles are counted, and which drawing has which number.
