@@ -22,6 +22,13 @@ test "a sketch with a slip in it is rejected" {
   expect parse(["ab"]) fails :crowded_ledge
 }
 
+test "a line that misses its ledge is rejected, since it would be drawn but name no helper" {
+  expect parse(["  c", ` /  \`, "a    b"]) fails :loose_line
+  expect parse(["b", "", "|", "a"]) fails :loose_line
+  expect parse(["c   d", ` \ /`, "  /", ` / \`, "a   b"]) fails :loose_line
+  expect parse(["b - a"]) fails :loose_line
+}
+
 test "two ledges can't share a column, where one would hide the other's double" {
   expect parse([each("a b", "b a")]) fails :crowded_ledge
   apart = parse(["a  b"])
