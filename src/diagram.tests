@@ -1,4 +1,5 @@
 import ./cliff { start }
+import ./levels { level, level_count }
 
 fn parse(rows: [Str]) -> Diagram { Diagram.parse(rows.join("\n")) }
 
@@ -44,4 +45,41 @@ test "the picture shows the doubles, and the peach until it's picked" {
   boosted = diagram.cliff.after(start, 0)
   expect diagram.draw(boosted) == "~~,~~\n (_)\n _b_\n  |\n @a@"
   expect diagram.draw(diagram.cliff.after(boosted, 1)) == "~~,~~\n\n @b@\n  |\n @a@"
+}
+
+// Each way to drop, add or mistype one character, which may be the letter of a new ledge.
+fn slips_in(sketch: Str) -> List<Text> {
+  keys = ` /|\-Bé` + "\t\n{letter(Diagram.parse(sketch).cliff.top() + 1)}"
+  var slips = List<Text>()
+  for at in 0..sketch.size {
+    slips.push("{sketch[..at]}{sketch[at + 1..]}")
+    for key in keys.chars {
+      for rest in [at, at + 1] { slips.push("{sketch[..at]}{key}{sketch[rest..]}") }
+    }
+  }
+
+  slips
+}
+
+// Whether a stroke at `upper` runs on to the mark in the next row, `shift` columns along.
+fn is_joined(rows: [Text], upper: Spot, shift: Int) -> Bool {
+  stroke = `/|\`[shift + 1]
+  above = mark_at(rows, upper)
+  below = mark_at(rows, upper.below(shift))
+  (above == stroke and below != ' ') or (below == stroke and above is '|' | 'a'..='z')
+}
+
+test "after any slip, a sketch is rejected or all its lines still run from ledge to ledge" {
+  for sketch in slips_in(level(each(1..=level_count)).sketch) {
+    diagram = Diagram.parse(sketch) catch _ { continue }
+    for row, text in diagram.rows {
+      for column, mark in text.bytes {
+        if mark is ' ' | 'a'..='z' { continue }
+        expect [-1, 0, 1].any(shift => is_joined(diagram.rows, Spot { row, column }, shift))
+        expect [-1, 0, 1].any(shift => {
+          is_joined(diagram.rows, Spot { row: row - 1, column: column - shift }, shift)
+        })
+      }
+    }
+  }
 }
