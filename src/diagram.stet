@@ -1,7 +1,7 @@
 // A cliff's picture. The helpers are read from the picture, so the two can't drift apart.
 //
 // In a sketch, the letters from `a` upward are the ledges, and lines of / | \ run down from each
-// ledge to its helpers. A line can bend or fork below a |.
+// ledge to its helpers. A line can bend or fork below a |. Everything else has to be blank.
 import ./cliff { Cliff, Ledge, Position, max_ledges }
 
 type Spot { row: Int, column: Int }
@@ -17,12 +17,21 @@ pub fn ledge_named(name: u8) -> Ledge? { Ledge.of(Int(name) - 'a') }
 pub fn Diagram.parse(sketch: Str) -> Diagram {
   rows: List<Text> = sketch.lines().map(line => "  {line}")
   spots = find_ledges(rows)
-  var helpers = List<List<Ledge>>()
+  var helpers = List<List<Ledge>>(), understood = Set.of(spots)
   for ledge, spot in spots {
-    var found = List<Ledge>()
-    for branch in branches(rows, spot) { follow(rows, branch, edit found) }
+    var reached = Set<Spot>()
+    for branch in branches(rows, spot) { follow(rows, branch, edit reached) }
+    found = reached.filter_map(lower => ledge_named(mark_at(rows, lower)))
     if found.any(helper => helper >= ledge) { fail BadSketch.bad_letters }
     helpers.push(found.sorted())
+    understood.add_all(reached)
+  }
+
+  // Any other mark would be shown to the player, but mean nothing to the game.
+  for row, text in rows {
+    for column, mark in text.bytes {
+      if mark != ' ' and not understood.has(Spot { row, column }) { fail BadSketch.loose_line }
+    }
   }
 
   Diagram { cliff: Cliff { helpers }, rows, spots }
@@ -77,20 +86,18 @@ fn branches(rows: [Text], spot: Spot) -> List<Spot> {
   shifts.map(shift => spot.below(shift))
 }
 
-// Follows a line down from this spot, and adds the ledges where it ends.
-fn follow(rows: [Text], spot: Spot, edit found: List<Ledge>) {
+// Follows a line down from this spot, and adds its marks and the ledges where it ends.
+fn follow(rows: [Text], spot: Spot, edit reached: Set<Spot>) {
   mark = mark_at(rows, spot)
-  if ledge_named(mark) is some(ledge) {
-    found.push_unique(ledge)
-    return
-  }
+  is_new = reached.add(spot)
+  if not is_new or ledge_named(mark) is not none { return }
 
   shift = slope(mark) else fail BadSketch.loose_line
   forks = branches(rows, spot)
   if mark == '|' and not forks.is_empty() {
-    for fork in forks { follow(rows, fork, edit found) }
+    for fork in forks { follow(rows, fork, edit reached) }
   } else {
-    follow(rows, spot.below(shift), edit found)
+    follow(rows, spot.below(shift), edit reached)
   }
 }
 
