@@ -30,6 +30,10 @@ test "a line that misses its ledge is rejected, since it would be drawn but name
   expect parse(["b - a"]) fails :loose_line
 }
 
+test "the last ledge has to be in the first row, where the peach is drawn" {
+  expect parse(["b", "|", "a", each("c", "    c")]) fails :bad_letters
+}
+
 test "two ledges can't share a column, where one would hide the other's double" {
   expect parse([each("a b", "b a")]) fails :crowded_ledge
   apart = parse(["a  b"])
