@@ -7,6 +7,8 @@ import ./cliff { Cliff, Ledge, Position, max_ledges }
 type Spot { row: Int, column: Int }
 
 pub type Diagram { pub readonly cliff: Cliff, rows: List<Text>, spots: List<Spot> }
+  // Every ledge is drawn, and the one that picks the peach is in the first row, just below it.
+  claim @spots.size == @cliff.helpers.size and @spots[@cliff.top()].row == 0
 
 pub type BadSketch = bad_letters | loose_line | crowded_ledge
 
