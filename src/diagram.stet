@@ -1,7 +1,8 @@
 // A cliff's picture. The helpers are read from the picture, so the two can't drift apart.
 //
-// In a sketch, the letters from `a` upward are the ledges, and lines of / | \ run down from each
-// ledge to its helpers. A line can bend or fork below a |. Everything else has to be blank.
+// In a sketch, the letters from `a` upward are the ledges, with the last of them in the first row.
+// Lines of / | \ run down from each ledge to its helpers, and can bend or fork below a |.
+// Everything else has to be blank.
 import ./cliff { Cliff, Ledge, Position, max_ledges }
 
 type Spot { row: Int, column: Int }
@@ -19,6 +20,8 @@ pub fn ledge_named(name: u8) -> Ledge? { Ledge.of(Int(name) - 'a') }
 pub fn Diagram.parse(sketch: Str) -> Diagram {
   rows: List<Text> = sketch.lines().map(line => "  {line}")
   spots = find_ledges(rows)
+  if spots[spots.size - 1].row != 0 { fail BadSketch.bad_letters }
+
   var helpers = List<List<Ledge>>(), understood = Set.of(spots)
   for ledge, spot in spots {
     var reached = Set<Spot>()

@@ -138,7 +138,7 @@ fn Model.view(self) -> Text {
     """
 }
 
-// The top ledge has to be alone in the sketch's first row, or the peach would hang over another.
+// This takes the top ledge to be alone in the sketch's first row, as it is on every cliff so far.
 fn Model.picture(self) -> Text {
   rows = level(@number).sketch.lines()
   indent = rows[0].trim_suffix("{@top()}")
