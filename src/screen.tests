@@ -47,3 +47,12 @@ test "each star stands beside what earned it" {
   expect text.contains("[ ] Hairs: 5") and text.contains("[*] Moves: 14, the fewest possible")
   expect text.ends_with("[** ] Heaven names you Rider of the Somersault Cloud.")
 }
+
+test "a climb with one hair is rated in the singular" {
+  text = verdict(Rating { hairs: 1, fewest_hairs: 1, moves: each(2, 4), fewest_moves: 2 })
+  expect text.contains(" with 1 hair\n")
+
+  var best = Map<LevelNumber, Rating>()
+  best[1] = Rating { hairs: 1, fewest_hairs: 1, moves: 2, fewest_moves: 2 }
+  expect scoreboard(best, 1).contains("(1 hair, 2 moves)")
+}
