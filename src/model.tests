@@ -194,7 +194,7 @@ fn Model.verdict(self) -> Text {
 
       [*] Peach: picked
       {hair_line}
-      {move_line} with {hairs} hairs
+      {move_line} with {hairs.with_noun("hair", "hairs")}
 
     {badges[stars]} Heaven names you {title}.
     """
@@ -217,7 +217,10 @@ pub fn Model.list_cliffs(self) -> Text {
     total += stars
     text.add(if number == @number { ">" } else { " " })
     text.add("{"{number}".pad_start(3)} {badges[stars]} {level(number).title}")
-    if best is some(score) { text.add(" ({score.hairs} hairs, {score.moves} moves)") }
+    if best is some(score) {
+      text.add(" ({score.hairs.with_noun("hair", "hairs")}, {score.moves} moves)")
+    }
+
     text.add("\n")
   }
 

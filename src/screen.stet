@@ -86,9 +86,9 @@ pub fn verdict(rating: Rating) -> Text {
   }
 
   moves = if rating.has_move_star() {
-    "the fewest possible with {rating.hairs} hairs"
+    "the fewest possible with {count_hairs(rating)}"
   } else {
-    "but it can be done in {rating.fewest_moves} with {rating.hairs} hairs"
+    "but it can be done in {rating.fewest_moves} with {count_hairs(rating)}"
   }
 
   title = rank(rating.has_hair_star(), rating.has_move_star())
@@ -109,7 +109,7 @@ pub fn scoreboard(best: Map<LevelNumber, Rating>, current: LevelNumber) -> Text 
     label = "{if number == current { ">" } else { " " }} {"{number}".pad_start(2)}"
     title = level(number).title
     if best.get(number) is some(rating) {
-      result = "{rating.hairs} hairs, {rating.moves} moves"
+      result = "{count_hairs(rating)}, {rating.moves} moves"
       text.add("{label} {stars(rating.stars(), 3)} {title} ({result})\n")
     } else {
       text.add("{label} {stars(0, 3)} {title}\n")
@@ -118,6 +118,8 @@ pub fn scoreboard(best: Map<LevelNumber, Rating>, current: LevelNumber) -> Text 
 
   "{text}\nStars: {best.values().sum(rating => rating.stars())} of {3 * level_count}"
 }
+
+fn count_hairs(rating: Rating) -> Text { rating.hairs.with_noun("hair", "hairs") }
 
 fn stars(earned: Int, possible: Int) -> Text { "[{"*".repeat(earned).pad_end(possible)}]" }
 
