@@ -1,4 +1,5 @@
 // The ten cliffs, roughly in order of difficulty.
+import ./diagram { Diagram }
 import ./puzzle { Budget }
 
 pub data Level { title: Text, story: Text, budget: Budget, sketch: Text }
@@ -8,6 +9,11 @@ pub const level_count = 10
 pub type LevelNumber = Int where 1 <= it <= level_count
 
 pub fn level(number: LevelNumber) -> Level { levels[number - 1] }
+
+pub fn diagram_of(number: LevelNumber) -> Diagram { diagrams[number - 1] }
+
+// The sketches are read as the program is built, so a bad one can't end somebody's game.
+const diagrams: List<Diagram> = levels.map(drawn => Diagram.parse(drawn.sketch))
 
 const levels: [Level; level_count] = [
   Level {

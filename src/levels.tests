@@ -1,5 +1,5 @@
 import ./cliff { start }
-import ./diagram { Diagram, letter }
+import ./diagram { letter }
 import ./model { known_cliffs }
 import ./puzzle { Puzzle }
 import ./solver { quickest }
@@ -7,7 +7,7 @@ import ./solver { quickest }
 test "each cliff is the puzzle that it was drawn to be" {
   index = each(0..level_count)
   (helpers, leanest, allowed) = known_cliffs[index]
-  drawn = Diagram.parse(levels[index].sketch).cliff
+  drawn = diagram_of(index + 1).cliff
   names = drawn.helpers.map(ledges => ledges.map(ledge => "{letter(ledge)}").join(""))
   expect names.map(name => if name.is_empty() { "-" } else { name }).join(" ") == helpers
 

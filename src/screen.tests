@@ -1,6 +1,5 @@
+import ./levels { diagram_of }
 import ./puzzle { Puzzle }
-
-fn diagram_of(number: LevelNumber) -> Diagram { Diagram.parse(level(number).sketch) }
 
 fn game_after(number: LevelNumber, moves: [Ledge]) -> Game {
   var game = Game(Puzzle.solve(diagram_of(number).cliff, level(number).budget))

@@ -4,7 +4,7 @@ import ./command { Command, Count }
 import ./diagram { Diagram }
 import ./game { Game }
 import ./hint { best_finish }
-import ./levels { LevelNumber, level, level_count }
+import ./levels { LevelNumber, diagram_of, level, level_count }
 import ./puzzle { Puzzle }
 import ./rating { Rating, rate }
 import ./screen
@@ -17,7 +17,7 @@ pub type Session {
 }
   // The game is played on the cliff that's drawn, which is the one that the heading names.
   claim @game.puzzle.cliff == @diagram.cliff
-  claim @diagram == Diagram.parse(level(@number).sketch)
+  claim @diagram == diagram_of(@number)
   claim @game.puzzle.budget == level(@number).budget
 
   claim has_no_move_after_a_win(@game)
@@ -36,11 +36,9 @@ pub type Session {
   }
 
 pub fn Session.new(number: LevelNumber) -> Session {
-  claim if succeeds {
-    result.number == number and result.game.moves.is_empty() and result.best.is_empty()
-  }
+  claim result.number == number and result.game.moves.is_empty() and result.best.is_empty()
 
-  drawn = Diagram.parse(level(number).sketch)
+  drawn = diagram_of(number)
   fresh = Game(Puzzle.solve(drawn.cliff, level(number).budget))
   Session { number, diagram: drawn, game: fresh }
 }
@@ -56,7 +54,7 @@ fn Session.view(self) -> Text {
 pub fn Session.answer(edit self, typed: Command) -> Text {
   // A command either begins a cliff afresh, or stays with the climb that's in progress.
   claim if destination(old @number, typed) is some(number) and 1 <= number <= level_count {
-    if succeeds { @number == number and @game.moves.is_empty() }
+    succeeds and @number == number and @game.moves.is_empty()
   } else {
     succeeds and @number == old @number and match typed {
       :play(ledges) => is_line_played(old @game, ledges, @game)
