@@ -106,6 +106,18 @@ pub fn Model.undo(edit self, count: Int) -> Text {
   "You take back {undone.with_noun("move", "moves")}.\n\n{@view()}"
 }
 
+// The model has no solver, so it's told the best finish, and only checks that it wins.
+pub fn Model.hint(self, finish: [Char]) -> Text {
+  if @is_won() { return @onward() }
+  var ahead = copy self
+  _ = ahead.play(finish)
+  expect ahead.is_won() and ahead.moves == @moves + finish
+
+  action = if @doubles().has(finish[0]) { "recall the" } else { "place a" }
+  distance = finish.size.with_noun("move", "moves")
+  "Guanyin whispers: {action} double on {finish[0]}. Her way home takes {distance}."
+}
+
 pub fn Model.go_to(edit self, number: LevelNumber) -> Text {
   @number = number
   @moves.clear()

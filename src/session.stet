@@ -165,6 +165,9 @@ fn Session.undo(edit self, count: Count) -> Text {
 }
 
 fn Session.hint(self) -> Text {
+  // Until the cliff is won, asking for a hint always gets one.
+  claim if not @game.is_won() { screen.advice returned result }
+
   finish = best_finish(@game)
   first = finish.first() else return screen.onward(@number)
   screen.advice(@game, first, finish.size)

@@ -163,6 +163,7 @@ fn compare_with_model(first: LevelNumber, turns: [Turn]) {
     }
 
     expect session.type_line("cliffs") == plain.list_cliffs()
+    expect session.type_line("hint") == plain.hint(best_finish(session.game).map(letter))
   }
 }
 
@@ -176,6 +177,8 @@ test "each cliff's wasteful, quick and lean climbs are answered as the model say
     :play(:quickest_climb, []),
     :restart,
     :play(:quickest_climb, [0]),
+    :undo(1),
+    :play(:all_hints, []),
     :undo(99),
     :play(:nothing, [0, 0]),
     :play(:all_hints, []),
