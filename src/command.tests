@@ -8,6 +8,12 @@ test "a slip isn't mistaken for moves" {
   expect parse(each("back", "a bc", "a 1", "a \{", "a `", "é", "a quit", "next a")) is none
 }
 
+test "a command with a word too many isn't obeyed" {
+  line = each("undo 2", "hint", "look", "restart", "next", "cliffs", "cliff 2", "help", "quit")
+  extra = each("a", "3", "look")
+  expect parse("{line} {extra}") is none and parse("{extra} {line}") is none
+}
+
 test "undo takes a positive count" {
   expect parse("undo") == :undo(1) and parse("undo 12") == :undo(12)
   expect parse(each("undo 0", "undo -1", "undo a", "undo 99999999999999999999")) is none

@@ -38,6 +38,13 @@ test "nonsense gets a pointer to the help" with scenarios {
 
 fn output_for(input: Str) -> Text { run_command("", input: input).stdout }
 
+test "the game opens with its rules and the first cliff" with scenarios {
+  with_game(() => {
+    expect output_for("")
+      == "\nTHE MONKEY KING'S LAST HAIRS\n\n{command.help}\n\n{Session(1).look()}\n\n"
+  })
+}
+
 test "a line that isn't understood plays nothing, and the climb goes on" with scenarios {
   with_game(() => {
     before = output_for("a b\n")
