@@ -136,3 +136,21 @@ pub proof fn peak_is_enough(cliff: Cliff, hairs: Int, enough: Int, moves: [Ledge
   claim cliff.peak(moves) <= hairs
   claim if enough >= cliff.peak(moves) { cliff.allows(enough, start, moves) }
 }
+
+pub proof fn first_move(cliff: Cliff, hairs: Int, from: Position, first: Ledge, rest: [Ledge]) {
+  require cliff.is_legal(hairs, from, first)
+  claim cliff.end(from, [first] + rest) == cliff.end(cliff.after(from, first), rest)
+  claim cliff.allows(hairs, from, [first] + rest)
+    == cliff.allows(hairs, cliff.after(from, first), rest)
+}
+
+pub proof fn spare_hairs_do_no_harm(
+  cliff: Cliff,
+  hairs: Int,
+  more: Int,
+  from: Position,
+  moves: [Ledge],
+) {
+  require hairs <= more, cliff.allows(hairs, from, moves)
+  claim cliff.allows(more, from, moves)
+}

@@ -1,5 +1,5 @@
 // Finds the way to win from the middle of a game. There always is one, since moves are reversible.
-import ./cliff { Cliff, Ledge, Position, peak_is_enough, start }
+import ./cliff { Cliff, Ledge, Position, first_move, peak_is_enough, spare_hairs_do_no_harm, start }
 import ./game { Game }
 import ./solver { Attempt, is_hopeless, is_quickest, quickest }
 
@@ -60,26 +60,8 @@ proof fn retrace(cliff: Cliff, hairs: Int, played: [Ledge], solution: [Ledge]) {
   prove played.reversed() + solution == [last] + rest
 }
 
-proof fn first_move(cliff: Cliff, hairs: Int, from: Position, first: Ledge, rest: [Ledge]) {
-  require cliff.is_legal(hairs, from, first)
-  claim cliff.end(from, [first] + rest) == cliff.end(cliff.after(from, first), rest)
-  claim cliff.allows(hairs, from, [first] + rest)
-    == cliff.allows(hairs, cliff.after(from, first), rest)
-}
-
 proof fn peach_changes_no_move(cliff: Cliff, hairs: Int, a: Position, b: Position, moves: [Ledge]) {
   require a.occupied == b.occupied
   claim cliff.end(a, moves).occupied == cliff.end(b, moves).occupied
   claim cliff.allows(hairs, a, moves) == cliff.allows(hairs, b, moves)
-}
-
-proof fn spare_hairs_do_no_harm(
-  cliff: Cliff,
-  hairs: Int,
-  more: Int,
-  from: Position,
-  moves: [Ledge],
-) {
-  require hairs <= more, cliff.allows(hairs, from, moves)
-  claim cliff.allows(more, from, moves)
 }
