@@ -51,6 +51,12 @@ test "the picture shows the doubles, and the peach until it's picked" {
   expect diagram.draw(diagram.cliff.after(boosted, 1)) == "~~,~~\n\n @b@\n  |\n @a@"
 }
 
+test "on the tallest cliff, only a double on z picks the peach" {
+  ladder = "zyxwvutsrqponmlkjihgfedcba".char_list().map(name => "{name}").join("\n|\n")
+  ledge = each(0..26)
+  expect Diagram.parse(ladder).cliff.after(start, ledge).has_peach == (letter(ledge) == 'z')
+}
+
 // Each way to drop, add or mistype one character, which may be the letter of a new ledge.
 fn slips_in(sketch: Str) -> List<Text> {
   keys = ` /|\-Bé` + "\t\n{letter(Diagram.parse(sketch).cliff.top() + 1)}"
