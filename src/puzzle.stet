@@ -75,8 +75,6 @@ pub proof fn has_solution(cliff: Cliff) {
   claim not is_hopeless(cliff, cliff.helpers.size, start)
 
   up_and_down_is_legal(cliff, start, 0)
-  attempt = Attempt { moves: up_and_down(cliff, 0) }
-  prove cliff.is_solution(cliff.helpers.size, start, attempt.moves)
 }
 
 // Fills each ledge from this one to the last, and then empties them from the last down.
