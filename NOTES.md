@@ -7,6 +7,7 @@
   that needs one hair more.
 - How do hairs weigh against moves? Saving a hair costs moves, so here moves are judged against the
   best climb with as many hairs as the player used.
+- Should a hint or an undo cost a star? Here neither does, so following the hints earns all three.
 
 ## Rules that always hold
 1. My hairs in hand plus my doubles on ledges always equal the number that I started with.
@@ -28,6 +29,7 @@
 - If a move lacks both a helper and a hair, the refusal names the helper.
 - A line of moves stops at the first refusal or at a win. The earlier moves stand, and the rest are
   listed as not played. A line that isn't understood plays nothing.
+- A command with a word too many isn't understood, and nor is `undo 0` or a number beyond 64 bits.
 - Once a cliff is won, it takes no more moves until the player undoes or restarts.
 - Undo and hints are free. Undo also restores the move count, the most hairs out and the peach.
 - A hint aims for the fewest hairs, unless the player has already had more than that out at once.

@@ -26,7 +26,9 @@ commands are `undo`, `undo N`, `hint`, `look`, `restart`, `next`, `cliffs`, `cli
 
 To add a cliff, draw it in src/levels.stet and raise `level_count`. Its helpers are read from the
 drawing, and its allowance is found by solving it. Its budget is tight, or roomy if it may have a
-spare hair. src/model.tests has a line for each cliff.
+spare hair. src/model.tests has a line for each cliff. A drawing that breaks the rules at the top of
+src/diagram.stet stops the build. Each ledge can double the time that solving takes, so a wide cliff
+of 19 ledges takes seconds to begin, to hint at or to rate.
 
 ## What's proved
 
@@ -34,14 +36,15 @@ For any cliff of up to 26 ledges:
 
 - Hairs in hand plus doubles on ledges always equal the starting number.
 - No move or undo makes a double appear or leave unless all of its helpers are in place.
-- The allowance is just the number of hairs that a complete solution uses, cleanup included. A tight
-  cliff allows the fewest that will do. A roomy one allows at most one more, and does allow it
-  whenever that would save a move.
-- The game is won exactly when a double has been on the top ledge and every hair is in hand.
+- There is a complete solution, and the allowance is just the number of hairs that one uses, cleanup
+  included. A tight cliff allows the fewest that will do. A roomy one allows at most one more, and
+  does allow it whenever that would save a move.
+- The game is won exactly when a double has been on the top ledge and every hair is in hand. The
+  top ledge is one that was found in the drawing's first row.
 - Until then, a move is refused exactly when it's illegal. A refusal changes nothing, and its reason
   is true: there's no such ledge, a helper is missing, or all that's lacking is a hair.
-- You can't get stuck. A hint's move and distance are those of a finish that wins within the
-  allowance, and is the shortest with the hairs that it may use.
+- You can't get stuck, and there's a hint until you've won. Its move and distance are those of a
+  finish that wins within the allowance, and is the shortest with the hairs that it may use.
 - The star for hairs is withheld exactly when fewer hairs would do, and the star for moves exactly
   when a shorter solution exists with no more hairs. The stars are added up correctly.
 - The numbers behind "it can be done with 4" and "it can be done in 14 with 5 hairs" can be reached,
@@ -64,11 +67,11 @@ words. They're about calls that return, so they don't rule out a crash or a sear
 
 - Everything that's printed, including the picture, which helpers a refusal names, and which moves
   are listed as not played. The answers are compared, letter for letter, with those of a plain model
-  (src/model.tests), on generated play and on a tour of each cliff. Hints, help and the answers to
-  odd input have example tests.
+  (src/model.tests), on generated play and on a tour of each cliff. The opening screen, help and
+  the answers to odd input have example tests.
 - Understanding a typed line, and main's loop, which passes it on and prints the answer.
-- That each drawing can be read, and gives the helpers that a person sees in it.
-- That the search finishes, and finds a solution for each cliff. Finding one is also checked at run
-  time, whenever a cliff is begun.
+- That each drawing gives the helpers that a person sees in it, and that one with a loose line or a
+  stray mark is rejected.
+- That the search finishes.
 - The one-line definitions that the claims share with the code, such as which ledge is the top, how
   doubles are counted, and which drawing has which number.
