@@ -28,7 +28,7 @@ To add a cliff, draw it in src/levels.stet and raise `level_count`. Its helpers 
 drawing, and its allowance is found by solving it. Its budget is tight, or roomy if it may have a
 spare hair. src/model.tests has a line for each cliff. A drawing that breaks the rules at the top of
 src/diagram.stet stops the build. Each ledge can double the time that solving takes, so a wide cliff
-of 19 ledges takes seconds to begin, to hint at or to rate.
+of 19 ledges takes seconds to begin.
 
 ## What's proved
 
