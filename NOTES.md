@@ -1,13 +1,10 @@
 # Notes
 
 ## Open questions
-- Is the allowance the fewest hairs that will do? The spec only says that it comes from a complete
-  solution. If it were always the fewest, there would be nothing to rate about hairs. So five of the
-  cliffs allow just the fewest, and the other five take their allowance from a quicker solution
-  that needs one hair more.
-- How do hairs weigh against moves? Saving a hair costs moves, so here moves are judged against the
-  best climb with as many hairs as the player used.
-- Should a hint or an undo cost a star? Here neither does, so following the hints earns all three.
+- Is a save file with nothing but blank lines empty? Blank lines are ignored, so here it begins a
+  new game.
+- May a `climb` line have no moves? The game never writes one, but here it's read as a climb that
+  hasn't begun, so that a player can delete moves by hand down to the last.
 
 ## Rules that always hold
 1. My hairs in hand plus my doubles on ledges always equal the number that I started with.
@@ -22,8 +19,15 @@
    be done is the best that can.
 8. I play on the cliff that's drawn, and a line plays just the moves that I typed.
 9. Every win counts toward that cliff's best rating, which never gets worse.
+10. If I stop and come back with the same file, every answer is what it would have been had I
+    stayed.
+11. No file, however it's edited, gives me a position or a star that legal moves on that cliff
+    didn't earn.
+12. Nothing that I do on one cliff changes another's climb or best.
 
 ## Other rules
+- Five cliffs allow just the fewest hairs, and the other five have one to spare.
+- Moves are judged against the best climb with as many hairs as the player used.
 - The peach is picked as soon as a double lands on the top ledge. That takes no extra move.
 - A double stays where he is when his helpers leave. A ledge with no helpers is always open.
 - If a move lacks both a helper and a hair, the refusal names the helper.
@@ -33,7 +37,23 @@
 - Once a cliff is won, it takes no more moves until the player undoes or restarts.
 - Undo and hints are free. Undo also restores the move count, the most hairs out and the peach.
 - A hint aims for the fewest hairs, unless the player has already had more than that out at once.
-- `restart`, `next` and `cliff N` drop the climb in progress. Every cliff is open from the start.
-- A cliff's best rating has the most stars, then the fewest hairs, then the fewest moves. Ratings
-  last until the program ends, and nothing is saved.
+- Each cliff keeps its climb, won or not, and it can be undone back to its first move. Only
+  `restart` drops a climb, and only the current cliff's. Every cliff is open from the start.
+- In `cliffs`, an unfinished climb that has moves is marked, as in ` - climbing, 3 moves`.
+- A cliff's best rating has the most stars, then the fewest hairs, then the fewest moves. Of equally
+  good wins, the earlier stays. `moves` lists the current climb and that win.
 - A blank line shows the cliff again, and the end of input ends the game.
+- Without `--save FILE`, no file is touched. With it, a missing or empty file begins a new game and
+  is written at once. Any other is only written before an answer that changes something, and a crash
+  leaves it whole.
+- A save file begins with `last-hairs 1` and `cliff N`. Then come each cliff's `best` and `climb`,
+  if they have moves. Those are read in any order, and a `climb` that wins counts as a later win
+  than the `best`. Blank lines and extra spaces are ignored, but capital letters aren't understood.
+- A file is refused, and left alone, if a line isn't of those forms, names no real cliff, repeats a
+  `best` or a `climb`, has a move that the game wouldn't play, or has a `best` that doesn't win. The
+  error gives the file, the first bad line and the reason. If the `cliff N` line is missing at the
+  end, the bad line is the one after the last.
+- A file that's refused, can't be read or can't be written ends the game with exit code 1, and a
+  command that wasn't saved isn't answered. Missing folders aren't made.
+- While one game has a file, a second is refused at once as `in use`, even through a symbolic link.
+  The lock is on FILE.lock, which stays behind but means nothing once its game has ended.
