@@ -20,9 +20,17 @@ pub const known_cliffs: [(Text, (Int, Int), (Int, Int)); level_count] = [
 data Score { stars: Int, hairs: Int, moves: Int }
 
 // Everything about the climb is worked out from `moves`, which has a letter for each.
-pub type Model { number: LevelNumber, moves: List<Char>, wins: List<(LevelNumber, Score)> }
+// `left` has each cliff's moves as they were when the player last left it.
+pub type Model {
+  number: LevelNumber,
+  moves: List<Char>,
+  left: List<List<Char>>,
+  wins: List<(LevelNumber, Score)>,
+}
 
-pub fn Model.new(number: LevelNumber) -> Model { Model { number, moves: [], wins: [] } }
+pub fn Model.new(number: LevelNumber) -> Model {
+  Model { number, moves: [], left: List.filled(level_count, List<Char>()), wins: [] }
+}
 
 fn Model.helpers(self) -> Map<Char, List<Char>> {
   var helpers = Map<Char, List<Char>>()
@@ -118,13 +126,22 @@ pub fn Model.hint(self, finish: [Char]) -> Text {
   "Guanyin whispers: {action} double on {finish[0]}. Her way home takes {distance}."
 }
 
+// The same game, with the player on this cliff.
+fn Model.on(self, number: LevelNumber) -> Model {
+  var left = copy @left
+  left[@number - 1] = @moves
+  Model { number, moves: left[number - 1], left, wins: @wins }
+}
+
 pub fn Model.go_to(edit self, number: LevelNumber) -> Text {
-  @number = number
-  @moves.clear()
+  self = @on(number)
   @look()
 }
 
-pub fn Model.restart(edit self) -> Text { @go_to(@number) }
+pub fn Model.restart(edit self) -> Text {
+  @moves.clear()
+  @look()
+}
 
 pub fn Model.next(edit self) -> Text {
   if @number == level_count { "This is the last cliff." } else { @go_to(@number + 1) }
@@ -214,7 +231,7 @@ fn Model.verdict(self) -> Text {
 
 fn Model.onward(self) -> Text {
   if @number == level_count {
-    return `That was the last cliff. Type "cliffs" to see your stars.`
+    return `That was the last cliff. Type "cliffs" to see your stars, or "restart" to climb it again.`
   }
 
   `This cliff is done. Type "next" to go on, or "restart" to climb it again.`
@@ -231,6 +248,11 @@ pub fn Model.list_cliffs(self) -> Text {
     text.add("{"{number}".pad_start(3)} {badges[stars]} {level(number).title}")
     if best is some(score) {
       text.add(" ({score.hairs.with_noun("hair", "hairs")}, {score.moves} moves)")
+    }
+
+    there = @on(number)
+    if there.moves.size > 0 and not there.is_won() {
+      text.add(" - climbing, {there.moves.size} move{if there.moves.size > 1 { "s" } else { "" }}")
     }
 
     text.add("\n")

@@ -74,7 +74,7 @@ pub fn onward(number: LevelNumber) -> Text {
   if number < level_count {
     `This cliff is done. Type "next" to go on, or "restart" to climb it again.`
   } else {
-    `That was the last cliff. Type "cliffs" to see your stars.`
+    `That was the last cliff. Type "cliffs" to see your stars, or "restart" to climb it again.`
   }
 }
 
@@ -103,17 +103,28 @@ pub fn verdict(rating: Rating) -> Text {
     """
 }
 
-pub fn scoreboard(best: Map<LevelNumber, Rating>, current: LevelNumber) -> Text {
+// `unfinished` has the number of moves in each climb that's under way.
+pub fn scoreboard(
+  best: Map<LevelNumber, Rating>,
+  unfinished: Map<LevelNumber, Int>,
+  current: LevelNumber,
+) -> Text {
   var text = ""
   for number in 1..=level_count {
     label = "{if number == current { ">" } else { " " }} {"{number}".pad_start(2)}"
     title = level(number).title
     if best.get(number) is some(rating) {
       result = "{count_hairs(rating)}, {rating.moves} moves"
-      text.add("{label} {stars(rating.stars(), 3)} {title} ({result})\n")
+      text.add("{label} {stars(rating.stars(), 3)} {title} ({result})")
     } else {
-      text.add("{label} {stars(0, 3)} {title}\n")
+      text.add("{label} {stars(0, 3)} {title}")
     }
+
+    if unfinished.get(number) is some(moves) {
+      text.add(" - climbing, {moves.with_noun("move", "moves")}")
+    }
+
+    text.add("\n")
   }
 
   "{text}\nStars: {best.values().sum(rating => rating.stars())} of {3 * level_count}"

@@ -53,5 +53,5 @@ test "a climb with one hair is rated in the singular" {
 
   var best = Map<LevelNumber, Rating>()
   best[1] = Rating { hairs: 1, fewest_hairs: 1, moves: 2, fewest_moves: 2 }
-  expect scoreboard(best, 1).contains("(1 hair, 2 moves)")
+  expect scoreboard(best, Map(), 1).contains("(1 hair, 2 moves)")
 }

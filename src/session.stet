@@ -13,17 +13,29 @@ pub type Session {
   number: LevelNumber,
   diagram: Diagram,
   game: Game,
+  waiting: Map<LevelNumber, Game> = Map(),  // the climbs that were left on the other cliffs
   best: Map<LevelNumber, Rating> = Map(),
 }
   // The game is played on the cliff that's drawn, which is the one that the heading names.
-  claim @game.puzzle.cliff == @diagram.cliff
-  claim @diagram == diagram_of(@number)
-  claim @game.puzzle.budget == level(@number).budget
+  claim @diagram == diagram_of(@number) and is_climb_on(@number, @game)
+  claim every number, climb in @waiting { number != @number and is_climb_on(number, climb) }
 
-  claim has_no_move_after_a_win(@game)
+  // Nothing that's done on one cliff changes another's climb or best.
+  claim every method {
+    every other: LevelNumber {
+      if other != old @number {
+        @moves_on(other) == (old self).moves_on(other)
+          and @best.get(other) == (old @best).get(other)
+      }
+    }
+  }
 
   // Every win counts toward its cliff's best rating, and a best rating never gets worse.
   claim if rate(@game) is some(earned) { has_as_good(@best, @number, earned) }
+  claim every number, climb in @waiting {
+    if rate(climb) is some(earned) { has_as_good(@best, number, earned) }
+  }
+
   claim every method {
     every number, earlier in old @best { has_as_good(@best, number, earlier) }
   }
@@ -36,11 +48,26 @@ pub type Session {
   }
 
 pub fn Session.new(number: LevelNumber) -> Session {
-  claim result.number == number and result.game.moves.is_empty() and result.best.is_empty()
+  claim result.number == number and result.best.is_empty()
+  claim every other: LevelNumber { result.moves_on(other).is_empty() }
 
-  drawn = diagram_of(number)
-  fresh = Game(Puzzle.solve(drawn.cliff, level(number).budget))
-  Session { number, diagram: drawn, game: fresh }
+  Session { number, diagram: diagram_of(number), game: new_game(number) }
+}
+
+fn new_game(number: LevelNumber) -> Game {
+  claim is_climb_on(number, result) and result.moves.is_empty()
+
+  Game(Puzzle.solve(diagram_of(number).cliff, level(number).budget))
+}
+
+// Returns none for a cliff that hasn't been visited.
+fn Session.climb_on(self, number: LevelNumber) -> read Game? {
+  if number == @number { @game } else { @waiting.get(number) }
+}
+
+pub fn Session.moves_on(self, number: LevelNumber) -> [Ledge] {
+  climb = @climb_on(number) else return []
+  climb.moves
 }
 
 pub fn Session.look(self) -> Text { "{screen.heading(@number)}\n\n{@view()}" }
@@ -52,13 +79,15 @@ fn Session.view(self) -> Text {
 }
 
 pub fn Session.answer(edit self, typed: Command) -> Text {
-  // A command either begins a cliff afresh, or stays with the climb that's in progress.
+  // A command either goes to a cliff and leaves the climb behind as it is, or stays with that
+  // climb.
   claim if destination(old @number, typed) is some(number) and 1 <= number <= level_count {
-    succeeds and @number == number and @game.moves.is_empty()
+    succeeds and @number == number and @moves_on(old @number) == (old @game).moves
   } else {
     succeeds and @number == old @number and match typed {
       :play(ledges) => is_line_played(old @game, ledges, @game)
       :undo(count) => is_undone(old @game, count, @game)
+      :restart => @game.moves.is_empty()
       else => identical(self, old self)
     }
   }
@@ -68,9 +97,9 @@ pub fn Session.answer(edit self, typed: Command) -> Text {
     :undo(count) => @undo(count)
     :hint => @hint()
     :look => @look()
-    :restart => @enter(@number)
+    :restart => @restart()
     :next => @enter(LevelNumber.of(@number + 1) else return "This is the last cliff.")
-    :list_cliffs => screen.scoreboard(@best, @number)
+    :list_cliffs => screen.scoreboard(@best, @unfinished(), @number)
     :go_to(number) =>
       @enter(LevelNumber.of(number) else return "The cliffs are 1 to {level_count}.")
     :help => command.help
@@ -81,11 +110,17 @@ pub fn Session.answer(edit self, typed: Command) -> Text {
 // The cliff that a command asks for, which may not exist.
 pub spec fn destination(current: Int, typed: Command) -> Int? {
   match typed {
-    :restart => current
     :next => current + 1
     :go_to(number) => number
     else => none
   }
+}
+
+// The game is on this cliff as it's drawn, with its budget, and went no further than a win.
+pub spec fn is_climb_on(number: LevelNumber, climb: Game) -> Bool {
+  climb.puzzle.cliff == diagram_of(number).cliff
+    and climb.puzzle.budget == level(number).budget
+    and has_no_move_after_a_win(climb)
 }
 
 pub spec fn has_no_move_after_a_win(climb: Game) -> Bool {
@@ -117,8 +152,30 @@ pub spec fn has_as_good(
 }
 
 fn Session.enter(edit self, number: LevelNumber) -> Text {
-  self = Session { ..Session(number), best: @best }
+  if number != @number {
+    climb = @waiting.swap_remove(number) else new_game(number)
+    @waiting[@number] = replace(edit @game, climb)
+    @number = number
+    @diagram = diagram_of(number)
+  }
+
   @look()
+}
+
+fn Session.restart(edit self) -> Text {
+  @game = Game(@game.puzzle)
+  @look()
+}
+
+// Counts the moves of each climb that has been begun but not won.
+fn Session.unfinished(self) -> Map<LevelNumber, Int> {
+  var counts = Map<LevelNumber, Int>()
+  for number in 1..=level_count {
+    climb = @climb_on(number) else continue
+    if not climb.moves.is_empty() and not climb.is_won() { counts[number] = climb.moves.size }
+  }
+
+  counts
 }
 
 // Plays the moves in turn, until one is refused or the game is won.

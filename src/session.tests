@@ -31,13 +31,39 @@ test "a stray move after a win can't spoil it" {
   expect session.type_line("look").contains("[***]")
 }
 
-test "restart and next begin afresh" {
+test "restart begins afresh, as does the first visit to a cliff" {
   var session = Session(1)
   _ = session.type_line("a b c")
   expect session.type_line("restart") == Session(1).look()
   expect session.type_line("next") == Session(2).look()
   session = Session(10)
   expect session.type_line("next") == "This is the last cliff."
+}
+
+test "a cliff is shown just as it was left, and can be undone to its first move" {
+  var session = Session(1)
+  _ = session.type_line(each("a b c", "a b c c b a"))
+  left = session.look()
+  for line in each(["cliff 1"], ["next", "a b"], ["cliff 3", "a", "restart"]) {
+    _ = session.type_line(line)
+  }
+
+  expect session.type_line("cliff 1") == left
+  expect session.type_line("undo 99").ends_with(Session(1).view())
+}
+
+test "the list of cliffs marks the climbs that are under way" {
+  var session = Session(1)
+  for line in ["a b c c b a", "undo", "next", "a b a c c a b a", "next", "a", "next", "a", "undo"] {
+    _ = session.type_line(line)
+  }
+
+  expect session.type_line("cliffs").lines()[..4] == [
+    "   1 [***] Flower-Fruit Mountain (3 hairs, 6 moves) - climbing, 5 moves",
+    "   2 [***] The Water Curtain (2 hairs, 8 moves)",
+    "   3 [   ] The Dragon King's Steps - climbing, 1 move",
+    ">  4 [   ] The Heavenly Stables",
+  ]
 }
 
 test "undo gives back the moves, the hairs and the peach" {
