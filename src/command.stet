@@ -8,6 +8,7 @@ pub type Command =
   | play(List<Ledge>)
   | undo(Count)
   | hint
+  | list_moves
   | look
   | restart
   | next
@@ -27,6 +28,7 @@ pub const help = """
     a b a     place or recall a double on each of these ledges in turn
     undo      take back a move, or several as in "undo 5"
     hint      ask Guanyin for the next move
+    moves     list this climb's moves, and your best climb here
     look      show the cliff again
     restart   start this cliff again
     next      go to the next cliff
@@ -44,6 +46,7 @@ pub fn parse(line: Str) -> Command? {
     ["undo"] => :undo(1)
     ["undo", count] => :undo(try Count.of(try count.to_int()))
     ["hint"] => :hint
+    ["moves"] => :list_moves
     ["restart"] => :restart
     ["next"] => :next
     ["cliffs" | "cliff"] => :list_cliffs

@@ -9,7 +9,8 @@ test "a slip isn't mistaken for moves" {
 }
 
 test "a command with a word too many isn't obeyed" {
-  line = each("undo 2", "hint", "look", "restart", "next", "cliffs", "cliff 2", "help", "quit")
+  line =
+    each("undo 2", "hint", "moves", "look", "restart", "next", "cliffs", "cliff 2", "help", "quit")
   extra = each("a", "3", "look")
   expect parse("{line} {extra}") is none and parse("{extra} {line}") is none
 }
@@ -22,6 +23,7 @@ test "undo takes a positive count" {
 test parse {
   "look"    => :look
   "hint"    => :hint
+  "moves"   => :list_moves
   "restart" => :restart
   "next"    => :next
   "cliffs"  => :list_cliffs

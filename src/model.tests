@@ -19,14 +19,11 @@ pub const known_cliffs: [(Text, (Int, Int), (Int, Int)); level_count] = [
 
 data Score { stars: Int, hairs: Int, moves: Int }
 
+data Win { number: LevelNumber, score: Score, moves: List<Char> }
+
 // Everything about the climb is worked out from `moves`, which has a letter for each.
 // `left` has each cliff's moves as they were when the player last left it.
-pub type Model {
-  number: LevelNumber,
-  moves: List<Char>,
-  left: List<List<Char>>,
-  wins: List<(LevelNumber, Score)>,
-}
+pub type Model { number: LevelNumber, moves: List<Char>, left: List<List<Char>>, wins: List<Win> }
 
 pub fn Model.new(number: LevelNumber) -> Model {
   Model { number, moves: [], left: List.filled(level_count, List<Char>()), wins: [] }
@@ -94,7 +91,7 @@ pub fn Model.play(edit self, line: [Char]) -> Text {
   }
 
   if @is_won() {
-    @wins.push((@number, @score()))
+    @wins.push(Win { number: @number, score: @score(), moves: @moves })
   } else {
     if @has_peach() and not had_peach { notes.add("The peach is yours! Now recover every hair.\n") }
     if left.first() is some(ledge) and @objection(ledge) is some(reason) {
@@ -237,11 +234,21 @@ fn Model.onward(self) -> Text {
   `This cliff is done. Type "next" to go on, or "restart" to climb it again.`
 }
 
+// The sort is stable, so the earliest of equally good wins comes first.
+fn Model.best_win(self, number: LevelNumber) -> Win? {
+  wins = @wins.filter(win => win.number == number)
+  copy wins.sorted_by(win => (-win.score.stars, win.score.hairs, win.score.moves)).first()
+}
+
+pub fn Model.list_moves(self) -> Text {
+  best = if @best_win(@number) is some(win) { spell(win.moves) } else { "none" }
+  "This climb: {spell(@moves)}\nBest climb: {best}"
+}
+
 pub fn Model.list_cliffs(self) -> Text {
   var text = "", total = 0
   for number in 1..=level_count {
-    scores = @wins.filter(win => win.0 == number).map(win => win.1)
-    best = scores.min_by(score => (-score.stars, score.hairs, score.moves))
+    best = @best_win(number)?.score
     stars = best?.stars else 0
     total += stars
     text.add(if number == @number { ">" } else { " " })

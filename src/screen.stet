@@ -5,6 +5,7 @@ import ./game { Game }
 import ./hint { is_best_finish }
 import ./levels { LevelNumber, level, level_count }
 import ./rating { Rating }
+import ./win { Win }
 
 pub fn heading(number: LevelNumber) -> Text {
   "== Cliff {number} of {level_count}: {level(number).title} ==\n{level(number).story}"
@@ -70,6 +71,10 @@ pub fn advice(game: Game, ledge: Ledge, moves_left: Int) -> Text {
 
 pub fn not_played(ledges: [Ledge]) -> Text { "Not played: {letters(ledges)}" }
 
+pub fn climbs(current: [Ledge], best: [Ledge]) -> Text {
+  "This climb: {letters(current)}\nBest climb: {letters(best)}"
+}
+
 pub fn onward(number: LevelNumber) -> Text {
   if number < level_count {
     `This cliff is done. Type "next" to go on, or "restart" to climb it again.`
@@ -105,7 +110,7 @@ pub fn verdict(rating: Rating) -> Text {
 
 // `unfinished` has the number of moves in each climb that's under way.
 pub fn scoreboard(
-  best: Map<LevelNumber, Rating>,
+  best: Map<LevelNumber, Win>,
   unfinished: Map<LevelNumber, Int>,
   current: LevelNumber,
 ) -> Text {
@@ -113,7 +118,7 @@ pub fn scoreboard(
   for number in 1..=level_count {
     label = "{if number == current { ">" } else { " " }} {"{number}".pad_start(2)}"
     title = level(number).title
-    if best.get(number) is some(rating) {
+    if best.get(number)?.rating is some(rating) {
       result = "{count_hairs(rating)}, {rating.moves} moves"
       text.add("{label} {stars(rating.stars(), 3)} {title} ({result})")
     } else {
@@ -127,7 +132,7 @@ pub fn scoreboard(
     text.add("\n")
   }
 
-  "{text}\nStars: {best.values().sum(rating => rating.stars())} of {3 * level_count}"
+  "{text}\nStars: {best.values().sum(win => win.rating.stars())} of {3 * level_count}"
 }
 
 fn count_hairs(rating: Rating) -> Text { rating.hairs.with_noun("hair", "hairs") }

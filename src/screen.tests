@@ -1,3 +1,4 @@
+import ./cliff { Cliff }
 import ./levels { diagram_of }
 import ./puzzle { Puzzle }
 
@@ -51,7 +52,8 @@ test "a climb with one hair is rated in the singular" {
   text = verdict(Rating { hairs: 1, fewest_hairs: 1, moves: each(2, 4), fewest_moves: 2 })
   expect text.contains(" with 1 hair\n")
 
-  var best = Map<LevelNumber, Rating>()
-  best[1] = Rating { hairs: 1, fewest_hairs: 1, moves: 2, fewest_moves: 2 }
+  var game = Game(Puzzle.solve(Cliff { helpers: [[]] }, :tight)), best = Map<LevelNumber, Win>()
+  for ledge in [0, 0] { game.play(ledge) }
+  best[1] = Win.of(game) else panic("up and down wins on a cliff of one ledge")
   expect scoreboard(best, Map(), 1).contains("(1 hair, 2 moves)")
 }

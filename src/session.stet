@@ -8,13 +8,14 @@ import ./levels { LevelNumber, diagram_of, level, level_count }
 import ./puzzle { Puzzle }
 import ./rating { Rating, rate }
 import ./screen
+import ./win { Win }
 
 pub type Session {
   number: LevelNumber,
   diagram: Diagram,
   game: Game,
   waiting: Map<LevelNumber, Game> = Map(),  // the climbs that were left on the other cliffs
-  best: Map<LevelNumber, Rating> = Map(),
+  best: Map<LevelNumber, Win> = Map(),
 }
   // The game is played on the cliff that's drawn, which is the one that the heading names.
   claim @diagram == diagram_of(@number) and is_climb_on(@number, @game)
@@ -37,13 +38,16 @@ pub type Session {
   }
 
   claim every method {
-    every number, earlier in old @best { has_as_good(@best, number, earlier) }
+    every number, earlier in old @best { has_as_good(@best, number, earlier.rating) }
   }
 
-  // A best rating only changes to one that has just been earned, on that cliff.
+  // A best only changes to a win that has just been earned on that cliff, and never on a tie.
   claim every method {
     every number, kept in @best {
-      (old @best).get(number) == kept or (number == @number and rate(@game) == kept)
+      (old @best).get(number) == kept
+        or (number == @number
+          and Win.of(@game) == kept
+          and not has_as_good(old @best, number, kept.rating))
     }
   }
 
@@ -68,6 +72,11 @@ fn Session.climb_on(self, number: LevelNumber) -> read Game? {
 pub fn Session.moves_on(self, number: LevelNumber) -> [Ledge] {
   climb = @climb_on(number) else return []
   climb.moves
+}
+
+pub fn Session.best_moves_on(self, number: LevelNumber) -> [Ledge] {
+  win = @best.get(number) else return []
+  win.moves
 }
 
 pub fn Session.look(self) -> Text { "{screen.heading(@number)}\n\n{@view()}" }
@@ -96,6 +105,7 @@ pub fn Session.answer(edit self, typed: Command) -> Text {
     :play(ledges) => @play(ledges)
     :undo(count) => @undo(count)
     :hint => @hint()
+    :list_moves => screen.climbs(@game.moves, @best_moves_on(@number))
     :look => @look()
     :restart => @restart()
     :next => @enter(LevelNumber.of(@number + 1) else return "This is the last cliff.")
@@ -143,12 +153,8 @@ pub spec fn is_undone(before: Game, count: Count, after: Game) -> Bool {
   after.moves == before.moves[..max(before.moves.size - count, 0)]
 }
 
-pub spec fn has_as_good(
-  best: Map<LevelNumber, Rating>,
-  number: LevelNumber,
-  other: Rating,
-) -> Bool {
-  best.get(number) is some(kept) and kept.is_as_good_as(other)
+pub spec fn has_as_good(best: Map<LevelNumber, Win>, number: LevelNumber, other: Rating) -> Bool {
+  best.get(number) is some(kept) and kept.rating.is_as_good_as(other)
 }
 
 fn Session.enter(edit self, number: LevelNumber) -> Text {
@@ -196,9 +202,8 @@ fn Session.play(edit self, ledges: [Ledge]) -> Text {
     }
 
     played += 1
-    if rate(@game) is some(earned) {
-      edit best = @best.get_or_insert(@number, earned)
-      if earned.beats(best) { best = earned }
+    if Win.of(@game) is some(win) {
+      count_win(edit @best, @number, win)
       break
     }
   }
@@ -209,6 +214,12 @@ fn Session.play(edit self, ledges: [Ledge]) -> Text {
 
   if ledges.size > 1 and played < ledges.size { notes.push(screen.not_played(ledges[played..])) }
   if notes.is_empty() { @view() } else { "{notes.join("\n")}\n\n{@view()}" }
+}
+
+// Of equally good wins, the earlier stays.
+fn count_win(edit best: Map<LevelNumber, Win>, number: LevelNumber, take win: Win) {
+  if best.get(number) is some(kept) and not win.rating.beats(kept.rating) { return }
+  best[number] = win
 }
 
 // Takes back this many moves, or all of them if there are fewer.

@@ -127,6 +127,16 @@ test "of two climbs with as many stars, the one with fewer hairs is kept" {
   expect list.lines()[2] == ">  3 [** ] The Dragon King's Steps (4 hairs, 18 moves)"
 }
 
+test "moves lists this climb and the best, which a later win has to beat" {
+  var session = Session(1)
+  expect session.type_line("moves") == "This climb: none\nBest climb: none"
+  _ = session.type_line("a a a b c c b a")
+  for line in ["restart", "a b c c b a", "restart", "b a c c a b"] { _ = session.type_line(line) }
+  expect session.type_line("moves") == "This climb: b a c c a b\nBest climb: a b c c b a"
+  for line in ["next", "a b a"] { _ = session.type_line(line) }
+  expect session.type_line("moves") == "This climb: a b a\nBest climb: none"
+}
+
 type Step = move(Ledge) | undo | follow_hint
 
 // Which ledges have a double, going only by the picture.
@@ -189,6 +199,7 @@ fn compare_with_model(first: LevelNumber, turns: [Turn]) {
     }
 
     expect session.type_line("cliffs") == plain.list_cliffs()
+    expect session.type_line("moves") == plain.list_moves()
     expect session.type_line("hint") == plain.hint(best_finish(session.game).map(letter))
   }
 }
