@@ -57,7 +57,7 @@ pub fn parse(line: Str) -> Command? {
   }
 }
 
-fn parse_ledges(words: [Str]) -> List<Ledge>? {
+pub fn parse_ledges(words: [Str]) -> List<Ledge>? {
   var ledges = List<Ledge>()
   for word in words {
     [name] = word.bytes else return none

@@ -245,6 +245,17 @@ pub fn Model.list_moves(self) -> Text {
   "This climb: {spell(@moves)}\nBest climb: {best}"
 }
 
+pub fn Model.file(self) -> Text {
+  var lines: List<Text> = ["last-hairs 1", "cliff {@number}"]
+  for number in 1..=level_count {
+    if @best_win(number) is some(win) { lines.push("best {number} {spell(win.moves)}") }
+    moves = @on(number).moves
+    if moves.size > 0 { lines.push("climb {number} {spell(moves)}") }
+  }
+
+  "{lines.join("\n")}\n"
+}
+
 pub fn Model.list_cliffs(self) -> Text {
   var text = "", total = 0
   for number in 1..=level_count {

@@ -27,7 +27,7 @@ pub fn board(diagram: Diagram, game: Game) -> Text {
     """
 }
 
-fn letters(ledges: [Ledge]) -> Text {
+pub fn letters(ledges: [Ledge]) -> Text {
   if ledges.is_empty() { "none" } else { ledges.map(ledge => "{letter(ledge)}").join(" ") }
 }
 

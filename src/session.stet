@@ -11,7 +11,7 @@ import ./screen
 import ./win { Win }
 
 pub type Session {
-  number: LevelNumber,
+  pub readonly number: LevelNumber,
   diagram: Diagram,
   game: Game,
   waiting: Map<LevelNumber, Game> = Map(),  // the climbs that were left on the other cliffs
@@ -58,7 +58,21 @@ pub fn Session.new(number: LevelNumber) -> Session {
   Session { number, diagram: diagram_of(number), game: new_game(number) }
 }
 
-fn new_game(number: LevelNumber) -> Game {
+// Carries on from an earlier sitting. A climb that has won counts as a later win than the best.
+pub fn Session.resume(
+  number: LevelNumber,
+  take best: Map<LevelNumber, Win>,
+  take climbs: Map<LevelNumber, Game>,
+) -> Session {
+  for other, climb in climbs {
+    if Win.of(climb) is some(win) { count_win(edit best, other, win) }
+  }
+
+  current = climbs.swap_remove(number) else new_game(number)
+  Session { number, diagram: diagram_of(number), game: current, waiting: climbs, best }
+}
+
+pub fn new_game(number: LevelNumber) -> Game {
   claim is_climb_on(number, result) and result.moves.is_empty()
 
   Game(Puzzle.solve(diagram_of(number).cliff, level(number).budget))

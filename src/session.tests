@@ -1,5 +1,6 @@
 import ./diagram { letter }
 import ./model { Model }
+import ./save
 
 fn Session.type_line(edit self, line: Str) -> Text {
   @answer(command.parse(line) else panic("the test typed nonsense"))
@@ -168,7 +169,15 @@ test "the rules hold in what's printed" (number: LevelNumber, steps: List<Step>)
 
 // Random moves seldom get far, so a line can begin with some or all of a solution.
 type Lead = nothing | hints(u8) | all_hints | quickest_climb
-type Turn = play(Lead, List<Ledge>) | undo(Count) | look | restart | next | go_to(LevelNumber)
+
+type Turn =
+  | play(Lead, List<Ledge>)
+  | undo(Count)
+  | look
+  | restart
+  | next
+  | go_to(LevelNumber)
+  | come_back  // stop, and carry on from the saved text, while the model stays
 
 // The strays may name one ledge more than the cliff has. A line always has a move.
 fn Session.line_of(self, lead: Lead, strays: [Ledge]) -> List<Char> {
@@ -196,8 +205,10 @@ fn compare_with_model(first: LevelNumber, turns: [Turn]) {
       :restart => expect session.type_line("restart") == plain.restart()
       :next => expect session.type_line("next") == plain.next()
       :go_to(number) => expect session.type_line("cliff {number}") == plain.go_to(number)
+      :come_back => session = save.decode(save.encode(session)) else panic("a save is never blank")
     }
 
+    expect save.encode(session) == plain.file()
     expect session.type_line("cliffs") == plain.list_cliffs()
     expect session.type_line("moves") == plain.list_moves()
     expect session.type_line("hint") == plain.hint(best_finish(session.game).map(letter))
@@ -214,6 +225,7 @@ test "each cliff's wasteful, quick and lean climbs are answered as the model say
     :play(:quickest_climb, []),
     :restart,
     :play(:quickest_climb, [0]),
+    :come_back,
     :undo(1),
     :play(:all_hints, []),
     :undo(99),
@@ -222,8 +234,10 @@ test "each cliff's wasteful, quick and lean climbs are answered as the model say
     :restart,
     :play(:all_hints, []),
     :undo(2),
+    :come_back,
     :play(:nothing, [0, 0]),
     :play(:all_hints, []),
     :next,
+    :come_back,
   ])
 }
