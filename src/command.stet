@@ -35,6 +35,8 @@ pub const help = """
     cliffs    list the cliffs and your stars, or go to one as in "cliff 7"
     help      show this page
     quit      leave the game
+
+  To keep your climbs and stars, start the game with --save FILE.
   """
 
 // Returns none unless the whole line makes sense, so that a typing slip never costs a move.

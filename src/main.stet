@@ -1,16 +1,22 @@
-// The Monkey King's Last Hairs. This is the only module that reads or prints.
+// The Monkey King's Last Hairs. This is the only module that reads commands or prints.
 import cli
 import io
 import ./command
+import ./save_file { SaveFile }
 import ./session { Session }
 
 // A puzzle about reaching a high peach with only a few doubles.
-data Options {}
+data Options {
+  save: cli.File?,  // keep your climbs and stars in FILE
+}
 
-Options is cli.Cli
+Options is cli.Cli { save as "--save FILE" }
 
-fn play() {
-  var sitting = Session(1), input = io.stdin()
+fn play(path: Path?) {
+  var file: SaveFile? = none
+  if path is some(named) { file = SaveFile.open(named) }
+  var sitting = if edit file is some(opened) { opened.load() } else { Session(1) }
+  var input = io.stdin()
   say("THE MONKEY KING'S LAST HAIRS\n\n{command.help}\n\n{sitting.look()}")
   while input.read_line() is some(line) {
     typed = command.parse(line.utf8_lossy()) else {
@@ -18,7 +24,9 @@ fn play() {
       continue
     }
 
-    say(sitting.answer(typed))
+    answer = sitting.answer(typed)
+    if edit file is some(opened) { opened.keep(sitting) }
+    say(answer)
     if typed is :quit { return }
   }
 }
@@ -27,7 +35,7 @@ fn play() {
 fn say(text: Str) { Console.print("\n{text}\n") }
 
 fn main() -> u8 {
-  _ = cli.read<Options>("last-hairs") catch e { return cli.report(e) }
-  play() catch e { return io.report(1, "last-hairs: {e}") }
+  options = cli.read<Options>("last-hairs") catch e { return cli.report(e) }
+  play(options.save?.path()) catch e { return io.report(1, "last-hairs: {e}") }
   0
 }

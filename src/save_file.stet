@@ -1,0 +1,44 @@
+// The file that --save names. This is the only module that writes to files.
+import io
+import system { unquoted_line }
+import ./save
+import ./session { Session }
+
+// `kept` is the text of the game that the file holds, though a player may have laid it out
+// otherwise.
+pub type SaveFile { path: Path, kept: Text = "" }
+
+pub data Refused { name: Text, reason: Text }
+
+pub Refused is Shown {
+  fn text(self) -> LogLine { "{unquoted_line(@name)}: {unquoted_line(@reason)}" }
+}
+
+pub fn SaveFile.open(path: Path) -> SaveFile { SaveFile { path } }
+
+// A missing or empty file begins a new game, and is written at once.
+pub fn SaveFile.load(edit self) -> Session {
+  contents = io.read(@path) catch io.Error { reason: :missing, .. } { List<u8>() }
+  saved = save.decode(contents.utf8_lossy()) catch bad {
+    fail Refused { name: "{@path}", reason: "line {bad.line_number}: {bad.reason}" }
+  }
+
+  if saved is some(sitting) {
+    // An interrupted save may have left a game that a power cut could still take back.
+    io.sync_parent(@path)
+    @kept = save.encode(sitting)
+    return sitting
+  }
+
+  fresh = Session(1)
+  @keep(fresh)
+  fresh
+}
+
+// Brings the file up to date, unless it already is.
+pub fn SaveFile.keep(edit self, sitting: Session) {
+  text = save.encode(sitting)
+  if text == @kept { return }
+  io.save(@path, text)
+  @kept = text
+}
