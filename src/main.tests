@@ -1,4 +1,5 @@
 // These tests run the real main on a simulated machine.
+import file_details
 import server/scenarios {
   CommandResult, becomes_true, check_all_or_nothing, main_host, read_file, run_command,
   set_disk_fault, start_command, write_file,
@@ -150,5 +151,39 @@ test "a crash or a failing disk leaves the old game or the new" with scenarios {
   with_game(() => {
     write_file("game.txt", "{new_file}climb 1 a b c\n")
     check_all_or_nothing("--save game.txt", input: "c b a\n")
+  })
+}
+
+test "a second game is refused for as long as the first has the file" with scenarios {
+  name = each("game.txt", "./game.txt", "link.txt")
+  with_game(() => {
+    main_host().run_function(() => file_details.make_symlink("game.txt", "link.txt"))
+    first = start_command("--save game.txt", has_terminal: true)
+    for moves in 0..3 {
+      expect becomes_true(1s, () => first.terminal_output().contains("Moves: {moves}"))
+      held = read_file("game.txt")
+      expect run_command("--save {name}", input: "next\n")
+        == CommandResult { exit_code: 1, stderr: "last-hairs: {name}: in use by another game\n" }
+      expect read_file("game.txt") == held
+      first.type_text("a\n")
+    }
+
+    expect run_command("--save other.txt").exit_code == 0
+    first.signal(:kill)
+    expect first.wait_for_exit(1s) is not none
+    expect run_command("--save {name}").exit_code == 0
+  })
+}
+
+test "two games that start together never lose each other's moves" with scenarios {
+  with_game(() => {
+    command = "--save game.txt"
+    scenarios.check_concurrent(
+      command,
+      command,
+      busy: ["in use"],
+      first_input: "a\n",
+      second_input: "b\n",
+    )
   })
 }

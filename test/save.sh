@@ -1,0 +1,46 @@
+#!/bin/sh
+# Tries --save on a real disk with the built program, $PROGRAM. It runs in an empty folder.
+set -e
+
+# Passes if a game on the first argument is refused, with the second in its message.
+is_refused() {
+  status=0
+  "$PROGRAM" --save "$1" < /dev/null > out 2> errors || status=$?
+  test "$status" = 1
+  test ! -s out
+  grep -q "$2" errors
+}
+
+# A file outside the working folder is in use under any name, until its game is killed.
+mkdir here saves
+cd here
+ln -s ../saves/game.txt link.txt
+mkfifo keys
+"$PROGRAM" --save link.txt < keys > first &
+game=$!
+exec 3> keys
+echo 'a b' >&3
+for _ in $(seq 300); do
+  if grep -q 'Moves: 2' first; then break; fi
+  sleep 0.1
+done
+is_refused link.txt 'in use'
+is_refused ../saves/./game.txt 'in use'
+kill -9 "$game"
+wait "$game" || true
+exec 3>&-
+echo moves | "$PROGRAM" --save "$PWD/../saves/game.txt" > out
+grep -qx 'This climb: a b' out
+test -L link.txt
+
+# A missing folder isn't made, and a pipe isn't waited for.
+is_refused nowhere/game.txt nowhere/game.txt
+test ! -e nowhere
+is_refused keys keys
+
+# A win of a million moves comes back whole, and can be taken back.
+awk 'BEGIN { for (i = 0; i < 1000000; i++) printf "a "; print "a b c c b a" }' > fidgets
+"$PROGRAM" --save long.txt < fidgets > out
+printf 'moves\nundo 1000005\n' | "$PROGRAM" --save long.txt > out
+sed -n 's/^Best climb: //p' out | cmp - fidgets
+grep -qx 'climb 1 a' long.txt
