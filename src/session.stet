@@ -21,6 +21,9 @@ pub type Session {
   claim @diagram == diagram_of(@number) and is_climb_on(@number, @game)
   claim every number, climb in @waiting { number != @number and is_climb_on(number, climb) }
 
+  // A best was won on its own cliff, even if it came from a file.
+  claim every number, win in @best { is_puzzle_of(number, win.puzzle) }
+
   // Nothing that's done on one cliff changes another's climb or best.
   claim every method {
     every other: LevelNumber {
@@ -64,7 +67,28 @@ pub fn Session.resume(
   take best: Map<LevelNumber, Win>,
   take climbs: Map<LevelNumber, Game>,
 ) -> Session {
+  proved require every other, win in best { is_puzzle_of(other, win.puzzle) }
+  proved require every other, climb in climbs { is_climb_on(other, climb) }
+  claim result.number == number
+  claim every other: LevelNumber {
+    if (old climbs).get(other) is some(climb) {
+      result.moves_on(other) == climb.moves
+    } else {
+      result.moves_on(other).is_empty()
+    }
+  }
+
+  // Each best is the one that was given, unless that cliff's climb has beaten it.
+  claim is_kept_or_beaten(old best, old climbs, result.best)
+
   for other, climb in climbs {
+    invariant is_kept_or_beaten(old best, climbs, best)
+    invariant every counted, done in climbs {
+      if not _rest.has(counted) and rate(done) is some(earned) {
+        has_as_good(best, counted, earned)
+      }
+    }
+
     if Win.of(climb) is some(win) { count_win(edit best, other, win) }
   }
 
@@ -140,11 +164,13 @@ pub spec fn destination(current: Int, typed: Command) -> Int? {
   }
 }
 
-// The game is on this cliff as it's drawn, with its budget, and went no further than a win.
+// The puzzle is this cliff as it's drawn, with its budget.
+pub spec fn is_puzzle_of(number: LevelNumber, given: Puzzle) -> Bool {
+  given.cliff == diagram_of(number).cliff and given.budget == level(number).budget
+}
+
 pub spec fn is_climb_on(number: LevelNumber, climb: Game) -> Bool {
-  climb.puzzle.cliff == diagram_of(number).cliff
-    and climb.puzzle.budget == level(number).budget
-    and has_no_move_after_a_win(climb)
+  is_puzzle_of(number, climb.puzzle) and has_no_move_after_a_win(climb)
 }
 
 pub spec fn has_no_move_after_a_win(climb: Game) -> Bool {
@@ -165,6 +191,21 @@ pub spec fn is_line_played(before: Game, ledges: [Ledge], after: Game) -> Bool {
 
 pub spec fn is_undone(before: Game, count: Count, after: Game) -> Bool {
   after.moves == before.moves[..max(before.moves.size - count, 0)]
+}
+
+pub spec fn is_kept_or_beaten(
+  before: Map<LevelNumber, Win>,
+  climbs: Map<LevelNumber, Game>,
+  after: Map<LevelNumber, Win>,
+) -> Bool {
+  every number: LevelNumber {
+    after.get(number) == before.get(number)
+      or (after.get(number) is some(win)
+        and climbs.get(number) is some(climb)
+        and win.puzzle == climb.puzzle
+        and win.moves == climb.moves
+        and not has_as_good(before, number, win.rating))
+  }
 }
 
 pub spec fn has_as_good(best: Map<LevelNumber, Win>, number: LevelNumber, other: Rating) -> Bool {
