@@ -89,7 +89,7 @@ pub fn Session.resume(
       }
     }
 
-    if Win.of(climb) is some(win) { count_win(edit best, other, win) }
+    count_if_won(edit best, other, climb)
   }
 
   current = climbs.swap_remove(number) else new_game(number)
@@ -126,8 +126,7 @@ fn Session.view(self) -> Text {
 }
 
 pub fn Session.answer(edit self, typed: Command) -> Text {
-  // A command either goes to a cliff and leaves the climb behind as it is, or stays with that
-  // climb.
+  // A command either goes to a cliff and keeps the climb that it leaves, or stays with that climb.
   claim if destination(old @number, typed) is some(number) and 1 <= number <= level_count {
     succeeds and @number == number and @moves_on(old @number) == (old @game).moves
   } else {
@@ -257,8 +256,8 @@ fn Session.play(edit self, ledges: [Ledge]) -> Text {
     }
 
     played += 1
-    if Win.of(@game) is some(win) {
-      count_win(edit @best, @number, win)
+    if @game.is_won() {
+      count_if_won(edit @best, @number, @game)
       break
     }
   }
@@ -271,10 +270,11 @@ fn Session.play(edit self, ledges: [Ledge]) -> Text {
   if notes.is_empty() { @view() } else { "{notes.join("\n")}\n\n{@view()}" }
 }
 
-// Of equally good wins, the earlier stays.
-fn count_win(edit best: Map<LevelNumber, Win>, number: LevelNumber, take win: Win) {
-  if best.get(number) is some(kept) and not win.rating.beats(kept.rating) { return }
-  best[number] = win
+// Of equally good wins, the earlier stays. A Win copies its moves, so only a new best gets one.
+fn count_if_won(edit best: Map<LevelNumber, Win>, number: LevelNumber, climb: Game) {
+  earned = rate(climb) else return
+  if best.get(number) is some(kept) and not earned.beats(kept.rating) { return }
+  best[number] = Win(climb, earned)
 }
 
 // Takes back this many moves, or all of them if there are fewer.

@@ -16,6 +16,12 @@ pub type Win {
   claim is_fewest_hairs(@puzzle.cliff, @rating.fewest_hairs)
   claim @rating.has_move_star() == is_quickest(@puzzle.cliff, @rating.hairs, start, @moves)
 
+pub fn Win.new(game: Game, rating: Rating) -> Win {
+  proved require rate(game) == rating
+
+  Win { puzzle: game.puzzle, moves: game.moves, rating }
+}
+
 // Returns none until the game is won.
 pub fn Win.of(game: Game) -> Win? {
   claim (result is not none) == game.is_won()
@@ -23,6 +29,5 @@ pub fn Win.of(game: Game) -> Win? {
     win.puzzle == game.puzzle and win.moves == game.moves and rate(game) == win.rating
   }
 
-  rating = try rate(game)
-  Win { puzzle: game.puzzle, moves: game.moves, rating }
+  Win(game, try rate(game))
 }
