@@ -19,10 +19,23 @@ fewest moves with that many hairs.
 
 Build it with `stet build`, and run `tmp/main`. Type a ledge's letter to place a double there, or to
 recall the one that's there. A line can have several letters, with spaces between them. The other
-commands are `undo`, `undo N`, `hint`, `look`, `restart`, `next`, `cliffs`, `cliff N`, `help` and
-`quit`. This earns three stars on the first cliff:
+commands are `undo`, `undo N`, `hint`, `moves`, `look`, `restart`, `next`, `cliffs`, `cliff N`,
+`help` and `quit`. This earns three stars on the first cliff:
 
     echo 'a b c c b a' | tmp/main
+
+Each cliff keeps its climb until you `restart` it. To keep your climbs and stars after you quit,
+start the game with `--save FILE`. The file is plain text, so you can send a climb to a friend:
+
+    last-hairs 1
+    cliff 3
+    best 1 a b c c b a
+    climb 1 a b c c b a
+    climb 3 a b d
+
+Its moves are played again when it's read, and a file with a bad line is refused and left alone.
+One game can have a file at a time. That's what FILE.lock beside it is for, and you can delete that
+whenever no game is running.
 
 To add a cliff, draw it in src/levels.stet and raise `level_count`. Its helpers are read from the
 drawing, and its allowance is found by solving it. Its budget is tight, or roomy if it may have a
@@ -55,10 +68,18 @@ For any series of commands:
 - The game is played on the cliff that's read from the chosen cliff's drawing, with its budget.
 - A line plays just its moves, in order, up to the first refusal or win. While a cliff is won, it
   takes no more moves.
-- `undo N` takes back the last N moves, or all of them if there are fewer. `restart`, `next` and
-  `cliff N` begin the right cliff afresh, if it exists. No other command changes anything.
+- `undo N` takes back the last N moves, or all of them if there are fewer, and `restart` drops them
+  all. `next` and `cliff N` go to the right cliff, if it exists, and change no climb. No other
+  command changes anything.
+- Nothing that you do on one cliff changes another's climb or best.
 - A cliff's best rating was earned on that cliff, is as good as every win there, and never gets
-  worse. Stars count first, then hairs, then moves.
+  worse. Stars count first, then hairs, then moves. Of equally good wins, the earlier stays.
+
+For any save file, however it's edited:
+
+- Every position is reached by legal moves on its own cliff, with none after a win. Every best is a
+  series of legal moves that wins on its own cliff, and has just the stars that those moves earn.
+- A climb that wins counts toward its cliff's best, and only replaces a best that it beats.
 
 The proofs begin once a line has been read as a command, and stop before an answer is put into
 words. They're about calls that return, so they don't rule out a crash or a search that never ends.
@@ -69,6 +90,11 @@ words. They're about calls that return, so they don't rule out a crash or a sear
   are listed as not played. The answers are compared, letter for letter, with those of a plain model
   (src/model.tests), on generated play and on a tour of each cliff. The opening screen, help and
   the answers to odd input have example tests.
+- That coming back to a file gives the answers that staying would have. The file's text is compared
+  with the model's after each turn of generated play, which also stops and comes back at random.
+- That a file's lines are read as the moves that they list, which files are refused, and why.
+- That a change is saved before it's answered, that a kill, a power cut or a failing disk leaves the
+  file whole, that a second game is kept out, and that no file is touched without `--save`.
 - Understanding a typed line, and main's loop, which passes it on and prints the answer.
 - That each drawing gives the helpers that a person sees in it, and that one with a loose line or a
   stray mark is rejected.
