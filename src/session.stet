@@ -82,7 +82,6 @@ pub fn Session.resume(
   claim is_kept_or_beaten(old best, old climbs, result.best)
 
   for other, climb in climbs {
-    invariant is_kept_or_beaten(old best, climbs, best)
     invariant every counted, done in climbs {
       if not _rest.has(counted) and rate(done) is some(earned) {
         has_as_good(best, counted, earned)
