@@ -1,14 +1,13 @@
 # Notes
 
 ## Open questions
-- Is a save file with nothing but blank lines empty? Blank lines are ignored, so here it begins a
-  new game.
-- May a `climb` line have no moves? The game never writes one, but here it's read as a climb that
-  hasn't begun, so that a player can delete moves by hand down to the last.
+- Is a `redo` line the right way to save undone moves? The ticket for `redo` doesn't mention the
+  file, but rule 10 needs them there. The heading is still `last-hairs 1`, so older files open, but
+  an older copy of the game refuses a file with such a line until that line is deleted.
 
 ## Rules that always hold
 1. My hairs in hand plus my doubles on ledges always equal the number that I started with.
-2. No double appears or leaves unless all of its helpers are in place, even when I undo.
+2. No double appears or leaves unless all of its helpers are in place, even when I undo or redo.
 3. My allowance comes from a complete solution: it's enough to pick the peach and clean up. It's
    the fewest hairs that will do, or on a roomy cliff at most one more.
 4. I win when I have the peach and every hair, and not before.
@@ -23,7 +22,9 @@
     stayed.
 11. No file, however it's edited, gives me a position or a star that legal moves on that cliff
     didn't earn.
-12. Nothing that I do on one cliff changes another's climb or best.
+12. Nothing that I do on one cliff changes another's climb, undone moves or best.
+13. If I take back some moves and then redo as many, my climb is exactly as it was.
+14. A redone move counts toward my hairs, moves and stars just as a typed one does.
 
 ## Other rules
 - Five cliffs allow just the fewest hairs, and the other five have one to spare.
@@ -33,9 +34,15 @@
 - If a move lacks both a helper and a hair, the refusal names the helper.
 - A line of moves stops at the first refusal or at a win. The earlier moves stand, and the rest are
   listed as not played. A line that isn't understood plays nothing.
-- A command with a word too many isn't understood, and nor is `undo 0` or a number beyond 64 bits.
+- A command with a word too many isn't understood, and nor is `undo 0`, `redo 0` or a number beyond
+  64 bits.
 - Once a cliff is won, it takes no more moves until the player undoes or restarts.
 - Undo and hints are free. Undo also restores the move count, the most hairs out and the peach.
+- `redo N` plays the last N moves that were taken back, the latest first, or all of them if there
+  are fewer. It says how many, and shows the board or the verdict, but doesn't announce the peach.
+  With nothing to redo, even on a cliff that's won, it says only that.
+- A cliff's undone moves add up, and are only dropped by `restart` or by a move that's played by its
+  letter there, even the same one. Until they're redone, they aren't in `moves` or `cliffs`.
 - A hint aims for the fewest hairs, unless the player has already had more than that out at once.
 - Each cliff keeps its climb, won or not, and it can be undone back to its first move. Only
   `restart` drops a climb, and only the current cliff's. Every cliff is open from the start.
@@ -45,14 +52,18 @@
 - A blank line shows the cliff again, and the end of input ends the game.
 - Without `--save FILE`, no file is touched. With it, a missing or empty file begins a new game and
   is written at once. Any other is only written before an answer that changes something, and a crash
-  leaves it whole.
-- A save file begins with `last-hairs 1` and `cliff N`. Then come each cliff's `best` and `climb`,
-  if they have moves. Those are read in any order, and a `climb` that wins counts as a later win
-  than the `best`. Blank lines and extra spaces are ignored, but capital letters aren't understood.
+  leaves it whole. A file of only blank lines counts as empty.
+- A save file begins with `last-hairs 1` and `cliff N`. Then come each cliff's `best`, `climb` and
+  `redo`, if they have moves. Those are read in any order, and a `climb` that wins counts as a later
+  win than the `best`. A `climb` or a `redo` with no moves is accepted. Blank lines and extra spaces
+  are ignored, but capital letters aren't understood.
+- A `redo` line has the undone moves in the order that they'd be redone, carrying on from that
+  cliff's `climb`, if it has one. They earn no star until they're redone.
 - A file is refused, and left alone, if a line isn't of those forms, names no real cliff, repeats a
-  `best` or a `climb`, has a move that the game wouldn't play, or has a `best` that doesn't win. The
-  error gives the file, the first bad line and the reason. If the `cliff N` line is missing at the
-  end, the bad line is the one after the last.
+  `best`, a `climb` or a `redo`, has a move that the game wouldn't play, or has a `best` that
+  doesn't win. The error gives the file, the first bad line and the reason. If the `cliff N` line is
+  missing at the end, the bad line is the one after the last. If a `climb` is bad, the moves of its
+  `redo` aren't judged.
 - A file that's refused, can't be read or can't be written ends the game with exit code 1, and a
   command that wasn't saved isn't answered. Missing folders aren't made.
 - While one game has a file, a second is refused at once as `in use`, even through a symbolic link.
