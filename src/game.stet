@@ -11,6 +11,7 @@ pub type Game {
   pub readonly in_hand: Hairs,
   pub readonly most_out: Hairs,
   pub readonly moves: List<Ledge>,
+  pub readonly undone: List<Ledge>,  // the moves that can be redone, with the next one last
   past: List<Snapshot>,
 }
   // No hair is ever gained or lost.
@@ -45,7 +46,7 @@ pub fn Game.new(take puzzle: Puzzle) -> Game {
   claim result.puzzle == old puzzle and result.moves.is_empty()
 
   in_hand = puzzle.allowance
-  Game { puzzle, position: start, in_hand, most_out: 0, moves: [], past: [] }
+  Game { puzzle, position: start, in_hand, most_out: 0, moves: [], undone: [], past: [] }
 }
 
 pub fn Game.is_won(self) -> Bool {
@@ -54,7 +55,7 @@ pub fn Game.is_won(self) -> Bool {
   @position.is_won()
 }
 
-// Places a double on the ledge, or recalls the one that's there.
+// Places a double on the ledge, or recalls the one that's there. That leaves nothing to redo.
 pub fn Game.play(edit self, ledge: Ledge) {
   claim succeeds == @puzzle.cliff.is_legal(@puzzle.allowance, old @position, ledge)
   claim if succeeds { @moves == old @moves + [ledge] } else { self == old self }
@@ -63,6 +64,19 @@ pub fn Game.play(edit self, ledge: Ledge) {
   }
 
   if @puzzle.cliff.refusal(@position, @in_hand, ledge) is some(refusal) { fail refusal }
+  @undone.clear()
+  @advance(ledge)
+}
+
+// Plays the move that was last taken back, and returns it.
+pub fn Game.redo(edit self) -> Ledge? {
+  ledge = try @undone.pop()
+  @advance(ledge)
+  ledge
+}
+
+// Makes a legal move, whether it's typed or redone.
+fn Game.advance(edit self, ledge: Ledge) {
   @past.push(Snapshot { position: @position, in_hand: @in_hand, most_out: @most_out })
   @in_hand += if @position.occupied[ledge] { 1 } else { -1 }
   @position = @puzzle.cliff.after(@position, ledge)
@@ -80,5 +94,6 @@ pub fn Game.undo(edit self) -> Ledge? {
   @position = snapshot.position
   @in_hand = snapshot.in_hand
   @most_out = snapshot.most_out
+  @undone.push(ledge)
   ledge
 }

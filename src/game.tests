@@ -27,10 +27,32 @@ test "undo only puts the peach back with the move that picked it" {
   var game = ladder_after([0, 1, 0, 2, 2])
   expect game.undo() == 2 and game.position.has_peach
   expect game.undo() == 2 and not game.position.has_peach
-  expect game == ladder_after([0, 1, 0])
+  expect game == Game { ..ladder_after([0, 1, 0]), undone: [2, 2] }
 }
 
-test "there's nothing to undo at the start" {
+test "there's nothing to undo or redo at the start" {
   var game = ladder_after([])
-  expect game.undo() is none
+  expect game.undo() is none and game.redo() is none
+}
+
+test "each redo gives the game that playing its move did" {
+  moves: List<Ledge> = [0, 1, 0, 2, 2, 0, 1, 0]
+  kept = each(0..moves.size)
+  var game = ladder_after(moves)
+  for _ in kept..moves.size { _ = game.undo() }
+  for at in kept..moves.size {
+    expect game.redo() == moves[at]
+    expect game == Game { ..ladder_after(moves[..at + 1]), undone: moves[at + 1..].reversed() }
+  }
+
+  expect game.redo() is none and game == ladder_after(moves)
+}
+
+test "a move leaves nothing to redo, unless it's refused" {
+  var game = ladder_after([0, 1])
+  _ = game.undo()
+  expect game.play(2) fails :missing_helpers
+  expect game.undone == [1]
+  game.play(each(0, 1))
+  expect game.redo() is none
 }
