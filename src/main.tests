@@ -120,7 +120,7 @@ test "a refused file is named with its line and the reason, and is left alone" w
   with_game(() => {
     damaged = concat(["{new_file}\nclimb 1 a ", [0xff]])
     write_file("game.txt", damaged)
-    reason = `expected "best" or "climb", a cliff's number, and ledge letters`
+    reason = `expected "best", "climb" or "redo", a cliff's number, and ledge letters`
     expect run_saved("a\n")
       == CommandResult { exit_code: 1, stderr: "last-hairs: game.txt: line 4: {reason}\n" }
     expect scenarios.read_file_bytes("game.txt") == damaged

@@ -23,10 +23,18 @@ data Win { number: LevelNumber, score: Score, moves: List<Char> }
 
 // Everything about the climb is worked out from `moves`, which has a letter for each.
 // `left` has each cliff's moves as they were when the player last left it.
-pub type Model { number: LevelNumber, moves: List<Char>, left: List<List<Char>>, wins: List<Win> }
+// `taken_back` has each cliff's undone moves, in the order that they were played.
+pub type Model {
+  number: LevelNumber,
+  moves: List<Char>,
+  left: List<List<Char>>,
+  taken_back: List<List<Char>>,
+  wins: List<Win>,
+}
 
 pub fn Model.new(number: LevelNumber) -> Model {
-  Model { number, moves: [], left: List.filled(level_count, List<Char>()), wins: [] }
+  no_moves = List.filled(level_count, List<Char>())
+  Model { number, moves: [], left: no_moves, taken_back: no_moves, wins: [] }
 }
 
 fn Model.helpers(self) -> Map<Char, List<Char>> {
@@ -88,6 +96,7 @@ pub fn Model.play(edit self, line: [Char]) -> Text {
   var left = copy line, notes = ""
   while not left.is_empty() and not @is_won() and @objection(left[0]) is none {
     @moves.push(left.remove(0))
+    @taken_back[@number - 1] = []
   }
 
   if @is_won() {
@@ -107,6 +116,7 @@ pub fn Model.play(edit self, line: [Char]) -> Text {
 pub fn Model.undo(edit self, count: Int) -> Text {
   if @moves.is_empty() { return "There's no move to take back." }
   undone = min(count, @moves.size)
+  @taken_back[@number - 1] = @moves.last_items(undone) + @taken_back[@number - 1]
   @moves.truncate(@moves.size - undone)
   "You take back {undone.with_noun("move", "moves")}.\n\n{@view()}"
 }
@@ -127,7 +137,7 @@ pub fn Model.hint(self, finish: [Char]) -> Text {
 fn Model.on(self, number: LevelNumber) -> Model {
   var left = copy @left
   left[@number - 1] = @moves
-  Model { number, moves: left[number - 1], left, wins: @wins }
+  Model { number, moves: left[number - 1], left, taken_back: @taken_back, wins: @wins }
 }
 
 pub fn Model.go_to(edit self, number: LevelNumber) -> Text {
@@ -137,6 +147,7 @@ pub fn Model.go_to(edit self, number: LevelNumber) -> Text {
 
 pub fn Model.restart(edit self) -> Text {
   @moves.clear()
+  @taken_back[@number - 1] = []
   @look()
 }
 
@@ -251,6 +262,8 @@ pub fn Model.file(self) -> Text {
     if @best_win(number) is some(win) { lines.push("best {number} {spell(win.moves)}") }
     moves = @on(number).moves
     if moves.size > 0 { lines.push("climb {number} {spell(moves)}") }
+    taken_back = @taken_back[number - 1]
+    if taken_back.size > 0 { lines.push("redo {number} {spell(taken_back)}") }
   }
 
   "{lines.join("\n")}\n"

@@ -8,7 +8,8 @@ test "a game is written cliff by cliff, without the climbs that have no moves" {
     _ = sitting.answer(command.parse(line) else panic("the test typed nonsense"))
   }
 
-  expect encode(sitting) == "{heading}best 1 a b c c b a\nclimb 1 a b c c b a\nclimb 3 a b d\n"
+  expect encode(sitting)
+    == "{heading}best 1 a b c c b a\nclimb 1 a b c c b a\nclimb 3 a b d\nredo 4 a\n"
 }
 
 test "the order of climbs, blank lines and extra spaces don't matter" {
@@ -29,6 +30,26 @@ test "a climb that wins counts as a later win than the best, wherever its line i
   lines = each("best 1 {best}\nclimb 1 {climb}", "climb 1 {climb}\nbest 1 {best}")
   expect reread("{heading}{lines}") == "{heading}best 1 {kept}\nclimb 1 {climb}\n"
   expect reread("{heading}climb 1 {climb}") == "{heading}best 1 {climb}\nclimb 1 {climb}\n"
+}
+
+test "undone moves carry on from their climb, wherever its line is, and earn no star" {
+  lines = each("climb 1 a b\nredo 1 c c b a", "redo 1 c c b a\nclimb 2\nclimb 01 a b\nredo 2")
+  expect reread("{heading}{lines}") == "{heading}climb 1 a b\nredo 1 c c b a\n"
+  expect reread("{heading}redo 1 a b c c b a") == "{heading}redo 1 a b c c b a\n"
+}
+
+test "the first bad line is given even if a redo comes before its climb" {
+  (lines, line_number) = each(
+    ("redo 1 c\nplums\nclimb 1 a", 3),
+    ("redo 1 c\nplums\nclimb 1 a b", 4),
+    ("redo 1 c\nclimb 1 a b z", 4),
+    ("redo 1 c\nclimb 1 ab", 4),
+    ("redo 1 c\nredo 1 c\nclimb 1 ab", 4),
+    ("redo 1\nredo 1 a", 4),
+    ("redo 1 c\nclimb 1 a b\nclimb 1 a b", 5),
+  )
+
+  expect decode("{heading}{lines}") fails BadLine(bad) and bad.line_number == line_number
 }
 
 test "the first two lines have to come first" {
@@ -70,6 +91,10 @@ test "the first bad line is given, with its reason" {
       "climb 2 b",
       "move 1 is refused. You can't place a double on b: he needs help from a to get up.",
     ),
+    ("redo 2 ab", expected_climb),
+    ("redo 11 a", "the cliffs are 1 to 10"),
+    ("redo 1 b c c b a a", "move 6 comes after the win"),
+    ("redo 2 a b c", "move 3 is refused. You can't place a double on c: you have no hair left."),
     ("climb 2 d", "move 1 is refused. You can't place a double on d: the ledges here are a to c."),
   )
 
@@ -78,7 +103,7 @@ test "the first bad line is given, with its reason" {
 }
 
 test "a slip anywhere in a file is refused, or gives a game that reads back the same" {
-  whole = "last-hairs 1\ncliff 2\nbest 1 a b c c b a\nclimb 2 a b a c\n"
+  whole = "last-hairs 1\ncliff 2\nbest 1 a b c c b a\nclimb 2 a b a c\nredo 2 c a\n"
   at = each(0..whole.size)
   edited = "{whole[..at]}{each("", " ", "\n", "a", "c", "2", "0", "é")}{whole[at + 1..]}"
   written = reread(edited) catch bad {

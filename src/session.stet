@@ -111,6 +111,12 @@ pub fn Session.moves_on(self, number: LevelNumber) -> [Ledge] {
   climb.moves
 }
 
+// The next move to redo comes last.
+pub fn Session.undone_on(self, number: LevelNumber) -> [Ledge] {
+  climb = @climb_on(number) else return []
+  climb.undone
+}
+
 pub fn Session.best_moves_on(self, number: LevelNumber) -> [Ledge] {
   win = @best.get(number) else return []
   win.moves
