@@ -7,6 +7,7 @@ pub type Count = Int where it >= 1
 pub type Command =
   | play(List<Ledge>)
   | undo(Count)
+  | redo(Count)
   | hint
   | list_moves
   | look
@@ -27,6 +28,7 @@ pub const help = """
 
     a b a     place or recall a double on each of these ledges in turn
     undo      take back a move, or several as in "undo 5"
+    redo      bring back an undone move, or several as in "redo 5"
     hint      ask Guanyin for the next move
     moves     list this climb's moves, and your best climb here
     look      show the cliff again
@@ -47,6 +49,8 @@ pub fn parse(line: Str) -> Command? {
     [] | ["look"] => :look
     ["undo"] => :undo(1)
     ["undo", count] => :undo(try Count.of(try count.to_int()))
+    ["redo"] => :redo(1)
+    ["redo", count] => :redo(try Count.of(try count.to_int()))
     ["hint"] => :hint
     ["moves"] => :list_moves
     ["restart"] => :restart

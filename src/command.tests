@@ -9,8 +9,19 @@ test "a slip isn't mistaken for moves" {
 }
 
 test "a command with a word too many isn't obeyed" {
-  line =
-    each("undo 2", "hint", "moves", "look", "restart", "next", "cliffs", "cliff 2", "help", "quit")
+  line = each(
+    "undo 2",
+    "redo 2",
+    "hint",
+    "moves",
+    "look",
+    "restart",
+    "next",
+    "cliffs",
+    "cliff 2",
+    "help",
+    "quit",
+  )
   extra = each("a", "3", "look")
   expect parse("{line} {extra}") is none and parse("{extra} {line}") is none
 }
@@ -18,6 +29,11 @@ test "a command with a word too many isn't obeyed" {
 test "undo takes a positive count" {
   expect parse("undo") == :undo(1) and parse("undo 12") == :undo(12)
   expect parse(each("undo 0", "undo -1", "undo a", "undo 99999999999999999999")) is none
+}
+
+test "redo takes a positive count" {
+  expect parse("redo") == :redo(1) and parse(" Redo  12") == :redo(12)
+  expect parse(each("redo 0", "redo -1", "redo a", "redo 99999999999999999999")) is none
 }
 
 test parse {

@@ -105,11 +105,23 @@ test "each change is in the file by the time it's answered, and outlasts a kill"
   })
 }
 
+test "undone moves can be redone in a later sitting, as if the player had stayed" with scenarios {
+  with_game(() => {
+    first = "a b c c b a\nundo 4\nnext\na b\nundo 2\n"
+    later = "redo\ncliff 1\nredo 9\nredo\nnext\nredo 9\n"
+    stayed = output_for(first + later).trim_prefix(output_for(first))
+    expect stayed.contains("You redo 4 moves.")
+    expect run_saved("{first}quit\n").exit_code == 0
+    expect run_saved(later).stdout.ends_with(stayed)
+  })
+}
+
 test "a file is left as it was written until something changes" with scenarios {
   with_game(() => {
     by_hand = "last-hairs 1\n\ncliff  2\nclimb 1 a b c c b a\n"
     write_file("game.txt", by_hand)
-    expect run_saved("look\nmoves\nhint\nc\nundo\nrestart\ncliff 2\ncliffs\nquit\n").exit_code == 0
+    expect run_saved("look\nmoves\nhint\nc\nundo\nredo\nrestart\ncliff 2\ncliffs\nquit\n").exit_code
+      == 0
     expect read_file("game.txt") == by_hand
     expect run_saved("cliff 1\nrestart\n").exit_code == 0
     expect read_file("game.txt") == "{new_file}best 1 a b c c b a\n"

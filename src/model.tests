@@ -121,6 +121,16 @@ pub fn Model.undo(edit self, count: Int) -> Text {
   "You take back {undone.with_noun("move", "moves")}.\n\n{@view()}"
 }
 
+// A redone move counts just as a typed one does, so the model types it.
+pub fn Model.redo(edit self, count: Int) -> Text {
+  taken_back = copy @taken_back[@number - 1]
+  if taken_back.is_empty() { return "There's no move to redo." }
+  redone = min(count, taken_back.size)
+  _ = @play(taken_back[..redone])
+  @taken_back[@number - 1] = taken_back[redone..]
+  "You redo {redone.with_noun("move", "moves")}.\n\n{@view()}"
+}
+
 // The model has no solver, so it's told the best finish, and only checks that it wins.
 pub fn Model.hint(self, finish: [Char]) -> Text {
   if @is_won() { return @onward() }

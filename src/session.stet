@@ -146,6 +146,7 @@ pub fn Session.answer(edit self, typed: Command) -> Text {
   match typed {
     :play(ledges) => @play(ledges)
     :undo(count) => @undo(count)
+    :redo(count) => @redo(count)
     :hint => @hint()
     :list_moves => screen.climbs(@game.moves, @best_moves_on(@number))
     :look => @look()
@@ -290,6 +291,15 @@ fn Session.undo(edit self, count: Count) -> Text {
   while undone < count and @game.undo() is not none { undone += 1 }
   if undone == 0 { return "There's no move to take back." }
   "You take back {undone.with_noun("move", "moves")}.\n\n{@view()}"
+}
+
+// Brings back this many undone moves, or all of them if there are fewer.
+fn Session.redo(edit self, count: Count) -> Text {
+  var redone = 0
+  while redone < count and @game.redo() is not none { redone += 1 }
+  if redone == 0 { return "There's no move to redo." }
+  count_if_won(edit @best, @number, @game)
+  "You redo {redone.with_noun("move", "moves")}.\n\n{@view()}"
 }
 
 fn Session.hint(self) -> Text {

@@ -77,6 +77,35 @@ test "undo gives back the moves, the hairs and the peach" {
   expect session.type_line("undo 99") == "You take back 6 moves.\n\n{Session(1).view()}"
 }
 
+test "undos add up, and redoing as many gives the climb back" {
+  var session = Session(1)
+  _ = session.type_line(each("a b c c b", "a b c c b a"))
+  before = copy session
+  for line in ["undo 2", "undo 3"] { _ = session.type_line(line) }
+  expect session.type_line("redo {each(5, 99)}") == "You redo 5 moves.\n\n{before.view()}"
+  expect session.type_line("redo") == "There's no move to redo."
+  expect session == before
+}
+
+test "only a move or a restart on its own cliff costs a climb its undone moves" {
+  var session = Session(1)
+  for line in ["a b", "undo 9", "undo", "c a", "hint", "next", "a", "restart", "cliff 1"] {
+    _ = session.type_line(line)
+  }
+
+  expect session.type_line("redo").starts_with("You redo 1 move.\n\n")
+  _ = session.type_line(each("a", "b", "b z", "restart"))
+  expect session.type_line("redo") == "There's no move to redo."
+}
+
+test "a win that's first reached by redo counts toward the best" {
+  var session =
+    save.decode("last-hairs 1\ncliff 1\nredo 1 a b c c b a") else panic("it's not blank")
+  expect session.type_line("moves") == "This climb: none\nBest climb: none"
+  expect session.type_line("redo 6").contains("[***]")
+  expect session.type_line("moves") == "This climb: a b c c b a\nBest climb: a b c c b a"
+}
+
 test "a hint names the next move, and doesn't make it" {
   var session = Session(2)
   _ = session.type_line("a b")
@@ -138,7 +167,7 @@ test "moves lists this climb and the best, which a later win has to beat" {
   expect session.type_line("moves") == "This climb: a b a\nBest climb: none"
 }
 
-type Step = move(Ledge) | undo | follow_hint
+type Step = move(Ledge) | undo | redo | follow_hint
 
 // Which ledges have a double, going only by the picture.
 fn doubles_in(view: Str) -> List<Bool> {
@@ -154,6 +183,7 @@ test "the rules hold in what's printed" (number: LevelNumber, steps: List<Step>)
     _ = session.answer(match step {
       :move(ledge) => :play([ledge % helpers.size])
       :undo => :undo(1)
+      :redo => :redo(1)
       :follow_hint => :play([best_finish(session.game)[0]])
     })
 
@@ -173,6 +203,7 @@ type Lead = nothing | hints(u8) | all_hints | quickest_climb
 type Turn =
   | play(Lead, List<Ledge>)
   | undo(Count)
+  | redo(Count)
   | look
   | restart
   | next
@@ -201,6 +232,7 @@ fn compare_with_model(first: LevelNumber, turns: [Turn]) {
         expect session.type_line(line.map(name => "{name}").join(" ")) == plain.play(line)
       }
       :undo(count) => expect session.type_line("undo {count}") == plain.undo(count)
+      :redo(count) => expect session.type_line("redo {count}") == plain.redo(count)
       :look => expect session.type_line("look") == plain.look()
       :restart => expect session.type_line("restart") == plain.restart()
       :next => expect session.type_line("next") == plain.next()
@@ -228,6 +260,11 @@ test "each cliff's wasteful, quick and lean climbs are answered as the model say
     :come_back,
     :undo(1),
     :play(:all_hints, []),
+    :undo(99),
+    :redo(3),
+    :come_back,
+    :redo(99),
+    :redo(1),
     :undo(99),
     :play(:nothing, [0, 0]),
     :play(:all_hints, []),

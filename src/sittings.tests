@@ -14,6 +14,7 @@ const opening = `
 
     a b a     place or recall a double on each of these ledges in turn
     undo      take back a move, or several as in "undo 5"
+    redo      bring back an undone move, or several as in "redo 5"
     hint      ask Guanyin for the next move
     moves     list this climb's moves, and your best climb here
     look      show the cliff again

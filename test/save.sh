@@ -44,3 +44,7 @@ awk 'BEGIN { for (i = 0; i < 1000000; i++) printf "a "; print "a b c c b a" }' >
 printf 'moves\nundo 1000005\n' | "$PROGRAM" --save long.txt > out
 sed -n 's/^Best climb: //p' out | cmp - fidgets
 grep -qx 'climb 1 a' long.txt
+
+# In the next sitting, all of it can be redone.
+printf 'redo 1000005\nmoves\n' | "$PROGRAM" --save long.txt > out
+sed -n 's/^This climb: //p' out | cmp - fidgets
