@@ -495,3 +495,633 @@ test "a bad file is refused at its first bad line" with scenarios {
     expect read_file("game.txt") == contents
   })
 }
+
+test "undos add up, and redo steps forward through them" with scenarios {
+  with_game(() => {
+    typed = "redo\nnext\na b a c c\nundo 2\nundo 3\nredo\nredo 3\nmoves\nredo 99\nredo\nmoves\n"
+    expect_sitting("", typed, `
+      == Cliff 1 of 10: Flower-Fruit Mountain ==
+      Two doubles boost a third. Don't call them back too soon: he has to get down!
+
+        ~~,~~
+         (_)
+         _c_
+         / \
+       _a_ _b_
+
+      Hairs in hand: 3 of 3   Most out at once: 0   Moves: 0
+      Can place: a b   Can recall: none
+
+
+      There's no move to redo.
+
+
+      == Cliff 2 of 10: The Water Curtain ==
+      Three ledges, two hairs. Luckily, a double stays put when his helper leaves.
+
+          ~~,~~
+           (_)
+           _c_
+           /
+         _b_
+         /
+       _a_
+
+      Hairs in hand: 2 of 2   Most out at once: 0   Moves: 0
+      Can place: a   Can recall: none
+
+
+      The peach is yours! Now recover every hair.
+
+          ~~,~~
+
+           _c_
+           /
+         @b@
+         /
+       _a_
+
+      Hairs in hand: 1 of 2   Most out at once: 2   Moves: 5   Peach: picked
+      Can place: a c   Can recall: none
+
+
+      You take back 2 moves.
+
+          ~~,~~
+           (_)
+           _c_
+           /
+         @b@
+         /
+       _a_
+
+      Hairs in hand: 1 of 2   Most out at once: 2   Moves: 3
+      Can place: a c   Can recall: none
+
+
+      You take back 3 moves.
+
+          ~~,~~
+           (_)
+           _c_
+           /
+         _b_
+         /
+       _a_
+
+      Hairs in hand: 2 of 2   Most out at once: 0   Moves: 0
+      Can place: a   Can recall: none
+
+
+      You redo 1 move.
+
+          ~~,~~
+           (_)
+           _c_
+           /
+         _b_
+         /
+       @a@
+
+      Hairs in hand: 1 of 2   Most out at once: 1   Moves: 1
+      Can place: b   Can recall: a
+
+
+      You redo 3 moves.
+
+          ~~,~~
+
+           @c@
+           /
+         @b@
+         /
+       _a_
+
+      Hairs in hand: 0 of 2   Most out at once: 2   Moves: 4   Peach: picked
+      Can place: none   Can recall: c
+
+
+      This climb: a b a c
+      Best climb: none
+
+
+      You redo 1 move.
+
+          ~~,~~
+
+           _c_
+           /
+         @b@
+         /
+       _a_
+
+      Hairs in hand: 1 of 2   Most out at once: 2   Moves: 5   Peach: picked
+      Can place: a c   Can recall: none
+
+
+      There's no move to redo.
+
+
+      This climb: a b a c c
+      Best climb: none
+      `)
+  })
+}
+
+test "a win can be taken back and redone" with scenarios {
+  with_game(() => {
+    typed = "a b c c b a\nredo\nundo 50\nmoves\nredo 4\ncliffs\nredo 2\nredo\nmoves\n"
+    expect_sitting("", typed, `
+      == Cliff 1 of 10: Flower-Fruit Mountain ==
+      Two doubles boost a third. Don't call them back too soon: he has to get down!
+
+        ~~,~~
+         (_)
+         _c_
+         / \
+       _a_ _b_
+
+      Hairs in hand: 3 of 3   Most out at once: 0   Moves: 0
+      Can place: a b   Can recall: none
+
+
+      Every hair is back in place, and the peach is delicious.
+
+        [*] Peach: picked
+        [*] Hairs: 3, the fewest possible
+        [*] Moves: 6, the fewest possible with 3 hairs
+
+      [***] Heaven names you Great Sage, Equal of Heaven.
+
+      This cliff is done. Type "next" to go on, or "restart" to climb it again.
+
+
+      There's no move to redo.
+
+
+      You take back 6 moves.
+
+        ~~,~~
+         (_)
+         _c_
+         / \
+       _a_ _b_
+
+      Hairs in hand: 3 of 3   Most out at once: 0   Moves: 0
+      Can place: a b   Can recall: none
+
+
+      This climb: none
+      Best climb: a b c c b a
+
+
+      You redo 4 moves.
+
+        ~~,~~
+
+         _c_
+         / \
+       @a@ @b@
+
+      Hairs in hand: 1 of 3   Most out at once: 3   Moves: 4   Peach: picked
+      Can place: c   Can recall: a b
+
+
+      >  1 [***] Flower-Fruit Mountain (3 hairs, 6 moves) - climbing, 4 moves
+         2 [   ] The Water Curtain
+         3 [   ] The Dragon King's Steps
+         4 [   ] The Heavenly Stables
+         5 [   ] The Gold-Banded Staff
+         6 [   ] The Buddha's Palm
+         7 [   ] Laozi's Furnace
+         8 [   ] The Flaming Mountain
+         9 [   ] The Cave of Silken Webs
+        10 [   ] The Queen Mother's Orchard
+
+      Stars: 3 of 30
+
+
+      You redo 2 moves.
+
+      Every hair is back in place, and the peach is delicious.
+
+        [*] Peach: picked
+        [*] Hairs: 3, the fewest possible
+        [*] Moves: 6, the fewest possible with 3 hairs
+
+      [***] Heaven names you Great Sage, Equal of Heaven.
+
+      This cliff is done. Type "next" to go on, or "restart" to climb it again.
+
+
+      There's no move to redo.
+
+
+      This climb: a b c c b a
+      Best climb: a b c c b a
+      `)
+  })
+}
+
+test "a typed move or a restart leaves nothing to redo" with scenarios {
+  with_game(() => {
+    typed = "a b c\nundo 2\nb\nredo\nmoves\nundo 2\nredo\nrestart\nredo\na b\nundo 2\nb c a\nredo\nmoves\n"
+    expect_sitting("", typed, `
+      == Cliff 1 of 10: Flower-Fruit Mountain ==
+      Two doubles boost a third. Don't call them back too soon: he has to get down!
+
+        ~~,~~
+         (_)
+         _c_
+         / \
+       _a_ _b_
+
+      Hairs in hand: 3 of 3   Most out at once: 0   Moves: 0
+      Can place: a b   Can recall: none
+
+
+      The peach is yours! Now recover every hair.
+
+        ~~,~~
+
+         @c@
+         / \
+       @a@ @b@
+
+      Hairs in hand: 0 of 3   Most out at once: 3   Moves: 3   Peach: picked
+      Can place: none   Can recall: a b c
+
+
+      You take back 2 moves.
+
+        ~~,~~
+         (_)
+         _c_
+         / \
+       @a@ _b_
+
+      Hairs in hand: 2 of 3   Most out at once: 1   Moves: 1
+      Can place: b   Can recall: a
+
+
+        ~~,~~
+         (_)
+         _c_
+         / \
+       @a@ @b@
+
+      Hairs in hand: 1 of 3   Most out at once: 2   Moves: 2
+      Can place: c   Can recall: a b
+
+
+      There's no move to redo.
+
+
+      This climb: a b
+      Best climb: none
+
+
+      You take back 2 moves.
+
+        ~~,~~
+         (_)
+         _c_
+         / \
+       _a_ _b_
+
+      Hairs in hand: 3 of 3   Most out at once: 0   Moves: 0
+      Can place: a b   Can recall: none
+
+
+      You redo 1 move.
+
+        ~~,~~
+         (_)
+         _c_
+         / \
+       @a@ _b_
+
+      Hairs in hand: 2 of 3   Most out at once: 1   Moves: 1
+      Can place: b   Can recall: a
+
+
+      == Cliff 1 of 10: Flower-Fruit Mountain ==
+      Two doubles boost a third. Don't call them back too soon: he has to get down!
+
+        ~~,~~
+         (_)
+         _c_
+         / \
+       _a_ _b_
+
+      Hairs in hand: 3 of 3   Most out at once: 0   Moves: 0
+      Can place: a b   Can recall: none
+
+
+      There's no move to redo.
+
+
+        ~~,~~
+         (_)
+         _c_
+         / \
+       @a@ @b@
+
+      Hairs in hand: 1 of 3   Most out at once: 2   Moves: 2
+      Can place: c   Can recall: a b
+
+
+      You take back 2 moves.
+
+        ~~,~~
+         (_)
+         _c_
+         / \
+       _a_ _b_
+
+      Hairs in hand: 3 of 3   Most out at once: 0   Moves: 0
+      Can place: a b   Can recall: none
+
+
+      You can't place a double on c: he needs help from a to get up.
+      Not played: c a
+
+        ~~,~~
+         (_)
+         _c_
+         / \
+       _a_ @b@
+
+      Hairs in hand: 2 of 3   Most out at once: 1   Moves: 1
+      Can place: a   Can recall: b
+
+
+      There's no move to redo.
+
+
+      This climb: b
+      Best climb: none
+      `)
+  })
+}
+
+test "undone moves outlast refused moves and a visit to another cliff" with scenarios {
+  with_game(() => {
+    typed = "cliff 2\na b a\nundo 2\nc\nz a\nabc\nlook\ncliff 5\ncliffs\ncliff 2\nredo 2\nmoves\n"
+    expect_sitting("", typed, `
+      == Cliff 1 of 10: Flower-Fruit Mountain ==
+      Two doubles boost a third. Don't call them back too soon: he has to get down!
+
+        ~~,~~
+         (_)
+         _c_
+         / \
+       _a_ _b_
+
+      Hairs in hand: 3 of 3   Most out at once: 0   Moves: 0
+      Can place: a b   Can recall: none
+
+
+      == Cliff 2 of 10: The Water Curtain ==
+      Three ledges, two hairs. Luckily, a double stays put when his helper leaves.
+
+          ~~,~~
+           (_)
+           _c_
+           /
+         _b_
+         /
+       _a_
+
+      Hairs in hand: 2 of 2   Most out at once: 0   Moves: 0
+      Can place: a   Can recall: none
+
+
+          ~~,~~
+           (_)
+           _c_
+           /
+         @b@
+         /
+       _a_
+
+      Hairs in hand: 1 of 2   Most out at once: 2   Moves: 3
+      Can place: a c   Can recall: none
+
+
+      You take back 2 moves.
+
+          ~~,~~
+           (_)
+           _c_
+           /
+         _b_
+         /
+       @a@
+
+      Hairs in hand: 1 of 2   Most out at once: 1   Moves: 1
+      Can place: b   Can recall: a
+
+
+      You can't place a double on c: he needs help from b to get up.
+
+          ~~,~~
+           (_)
+           _c_
+           /
+         _b_
+         /
+       @a@
+
+      Hairs in hand: 1 of 2   Most out at once: 1   Moves: 1
+      Can place: b   Can recall: a
+
+
+      You can't place a double on z: the ledges here are a to c.
+      Not played: z a
+
+          ~~,~~
+           (_)
+           _c_
+           /
+         _b_
+         /
+       @a@
+
+      Hairs in hand: 1 of 2   Most out at once: 1   Moves: 1
+      Can place: b   Can recall: a
+
+
+      Type ledge letters with spaces between them, as in "a b a", or type "help".
+
+
+      == Cliff 2 of 10: The Water Curtain ==
+      Three ledges, two hairs. Luckily, a double stays put when his helper leaves.
+
+          ~~,~~
+           (_)
+           _c_
+           /
+         _b_
+         /
+       @a@
+
+      Hairs in hand: 1 of 2   Most out at once: 1   Moves: 1
+      Can place: b   Can recall: a
+
+
+      == Cliff 5 of 10: The Gold-Banded Staff ==
+      "Grow!" you shouted, and it grew. One notch more, and three hairs wouldn't do.
+
+      ~~,~~
+       (_)
+       _g_
+        |
+       _f_
+        |
+       _e_
+        |
+       _d_
+        |
+       _c_
+        |
+       _b_
+        |
+       _a_
+
+      Hairs in hand: 3 of 3   Most out at once: 0   Moves: 0
+      Can place: a   Can recall: none
+
+
+         1 [   ] Flower-Fruit Mountain
+         2 [   ] The Water Curtain - climbing, 1 move
+         3 [   ] The Dragon King's Steps
+         4 [   ] The Heavenly Stables
+      >  5 [   ] The Gold-Banded Staff
+         6 [   ] The Buddha's Palm
+         7 [   ] Laozi's Furnace
+         8 [   ] The Flaming Mountain
+         9 [   ] The Cave of Silken Webs
+        10 [   ] The Queen Mother's Orchard
+
+      Stars: 0 of 30
+
+
+      == Cliff 2 of 10: The Water Curtain ==
+      Three ledges, two hairs. Luckily, a double stays put when his helper leaves.
+
+          ~~,~~
+           (_)
+           _c_
+           /
+         _b_
+         /
+       @a@
+
+      Hairs in hand: 1 of 2   Most out at once: 1   Moves: 1
+      Can place: b   Can recall: a
+
+
+      You redo 2 moves.
+
+          ~~,~~
+           (_)
+           _c_
+           /
+         @b@
+         /
+       _a_
+
+      Hairs in hand: 1 of 2   Most out at once: 2   Moves: 3
+      Can place: a c   Can recall: none
+
+
+      This climb: a b a
+      Best climb: none
+      `)
+  })
+}
+
+test "redo's words are read as undo's are, and the help lists it" with scenarios {
+  with_game(() => {
+    typed = "a b\nundo 2\nredo 0\nredo 1 2\nhelp\nredo 1\nquit\n"
+    expect_sitting("", typed, `
+      == Cliff 1 of 10: Flower-Fruit Mountain ==
+      Two doubles boost a third. Don't call them back too soon: he has to get down!
+
+        ~~,~~
+         (_)
+         _c_
+         / \
+       _a_ _b_
+
+      Hairs in hand: 3 of 3   Most out at once: 0   Moves: 0
+      Can place: a b   Can recall: none
+
+
+        ~~,~~
+         (_)
+         _c_
+         / \
+       @a@ @b@
+
+      Hairs in hand: 1 of 3   Most out at once: 2   Moves: 2
+      Can place: c   Can recall: a b
+
+
+      You take back 2 moves.
+
+        ~~,~~
+         (_)
+         _c_
+         / \
+       _a_ _b_
+
+      Hairs in hand: 3 of 3   Most out at once: 0   Moves: 0
+      Can place: a b   Can recall: none
+
+
+      Type ledge letters with spaces between them, as in "a b a", or type "help".
+
+
+      Type ledge letters with spaces between them, as in "a b a", or type "help".
+
+
+      A hair becomes a double on a ledge: _a_ is empty, and @a@ has a double.
+      The lines below a ledge lead to its helpers. They must all be occupied for a
+      double to get up there, and again for him to get down and be a hair once more.
+      Put a double on the top ledge to pick the peach, then recover every hair.
+      There's a star for that, one for the fewest hairs out at once, and one for the
+      fewest moves with that many hairs.
+
+        a b a     place or recall a double on each of these ledges in turn
+        undo      take back a move, or several as in "undo 5"
+        redo      bring back an undone move, or several as in "redo 5"
+        hint      ask Guanyin for the next move
+        moves     list this climb's moves, and your best climb here
+        look      show the cliff again
+        restart   start this cliff again
+        next      go to the next cliff
+        cliffs    list the cliffs and your stars, or go to one as in "cliff 7"
+        help      show this page
+        quit      leave the game
+
+      To keep your climbs and stars, start the game with --save FILE.
+
+
+      You redo 1 move.
+
+        ~~,~~
+         (_)
+         _c_
+         / \
+       @a@ _b_
+
+      Hairs in hand: 2 of 3   Most out at once: 1   Moves: 1
+      Can place: b   Can recall: a
+
+
+      You somersault onto a cloud, and are gone.
+      `)
+  })
+}
