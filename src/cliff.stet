@@ -137,6 +137,11 @@ pub proof fn peak_is_enough(cliff: Cliff, hairs: Int, enough: Int, moves: [Ledge
   claim if enough >= cliff.peak(moves) { cliff.allows(enough, start, moves) }
 }
 
+pub proof fn beginning_is_legal(cliff: Cliff, hairs: Int, moves: [Ledge], count: Int) {
+  require cliff.allows(hairs, start, moves)
+  claim if 0 <= count <= moves.size { cliff.allows(hairs, start, moves[..count]) }
+}
+
 pub proof fn first_move(cliff: Cliff, hairs: Int, from: Position, first: Ledge, rest: [Ledge]) {
   require cliff.is_legal(hairs, from, first)
   claim cliff.end(from, [first] + rest) == cliff.end(cliff.after(from, first), rest)

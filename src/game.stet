@@ -1,5 +1,5 @@
 // One attempt at a puzzle. Only this module can move a hair or a double.
-import ./cliff { Ledge, Position, Refusal, start }
+import ./cliff { Ledge, Position, Refusal, beginning_is_legal, start }
 import ./puzzle { Hairs, Puzzle }
 
 // What undo restores.
@@ -22,6 +22,9 @@ pub type Game {
   claim @position == @puzzle.cliff.end(start, @moves)
   claim @most_out == @puzzle.cliff.peak(@moves)
 
+  // So are the moves that can be redone, each in its turn.
+  claim @puzzle.cliff.allows(@puzzle.allowance, start, @route())
+
   // There's a snapshot from just before each move.
   claim @past.size == @moves.size and every at, snapshot in @past {
     snapshot.position == @puzzle.cliff.end(start, @moves[..at])
@@ -42,8 +45,11 @@ pub type Game {
     }
   }
 
+// The moves that have been made, and then those that can be redone.
+pub spec fn Game.route(self) -> [Ledge] { @moves + @undone.reversed() }
+
 pub fn Game.new(take puzzle: Puzzle) -> Game {
-  claim result.puzzle == old puzzle and result.moves.is_empty()
+  claim result.puzzle == old puzzle and result.route().is_empty()
 
   in_hand = puzzle.allowance
   Game { puzzle, position: start, in_hand, most_out: 0, moves: [], undone: [], past: [] }
@@ -59,24 +65,13 @@ pub fn Game.is_won(self) -> Bool {
 pub fn Game.play(edit self, ledge: Ledge) {
   claim succeeds == @puzzle.cliff.is_legal(@puzzle.allowance, old @position, ledge)
   claim if succeeds { @moves == old @moves + [ledge] } else { self == old self }
+  claim if succeeds { @undone.is_empty() }
   claim if fails Refusal(refusal) {
     @puzzle.cliff.is_reason(@puzzle.allowance, @position, ledge, refusal)
   }
 
   if @puzzle.cliff.refusal(@position, @in_hand, ledge) is some(refusal) { fail refusal }
   @undone.clear()
-  @advance(ledge)
-}
-
-// Plays the move that was last taken back, and returns it.
-pub fn Game.redo(edit self) -> Ledge? {
-  ledge = try @undone.pop()
-  @advance(ledge)
-  ledge
-}
-
-// Makes a legal move, whether it's typed or redone.
-fn Game.advance(edit self, ledge: Ledge) {
   @past.push(Snapshot { position: @position, in_hand: @in_hand, most_out: @most_out })
   @in_hand += if @position.occupied[ledge] { 1 } else { -1 }
   @position = @puzzle.cliff.after(@position, ledge)
@@ -88,6 +83,7 @@ fn Game.advance(edit self, ledge: Ledge) {
 pub fn Game.undo(edit self) -> Ledge? {
   claim if result is some(ledge) { @moves + [ledge] == old @moves }
   claim if result is none { self == old self and @moves.is_empty() }
+  claim @route() == (old self).route()
 
   ledge = try @moves.pop()
   snapshot = @past.remove(@past.size - 1)
@@ -95,5 +91,22 @@ pub fn Game.undo(edit self) -> Ledge? {
   @in_hand = snapshot.in_hand
   @most_out = snapshot.most_out
   @undone.push(ledge)
+  ledge
+}
+
+// Plays the move that was last taken back, and returns it.
+pub fn Game.redo(edit self) -> Ledge? {
+  claim if result is some(ledge) { @moves == old @moves + [ledge] }
+  claim if result is none { self == old self and @undone.is_empty() }
+  claim @route() == (old self).route()
+
+  proof beginning_is_legal(@puzzle.cliff, @puzzle.allowance, @route(), @moves.size + 1)
+  ledge = try @undone.pop()
+  rest = replace(edit @undone, [])
+
+  // This shows that the panic can't happen.
+  prove @puzzle.cliff.is_legal(@puzzle.allowance, @position, ledge)
+  @play(ledge) catch _ { panic("a move that was taken back can be played again") }
+  @undone = rest
   ledge
 }

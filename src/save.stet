@@ -5,7 +5,7 @@ import ./command { parse_ledges }
 import ./game { Game }
 import ./levels { LevelNumber, level_count }
 import ./screen { letters }
-import ./session { Session, has_no_move_after_a_win, new_game }
+import ./session { Session, has_no_move_after_a_win, is_climb_on, new_game }
 import ./win { Win }
 
 pub data BadLine { line_number: Int, reason: Text }
@@ -37,6 +37,8 @@ pub fn decode(text: Str) -> Session? {
   var best = Map<LevelNumber, Win>(), climbs = Map<LevelNumber, Game>()
   var seen = Set<Label>()
   for at, line in lines {
+    invariant every other, climb in climbs { is_climb_on(other, climb) }
+
     words = line.words().list()
     if words.is_empty() { continue }
     {
@@ -75,6 +77,8 @@ fn add_climb(
   edit best: Map<LevelNumber, Win>,
   edit climbs: Map<LevelNumber, Game>,
 ) {
+  proved require every other, climb in climbs { is_climb_on(other, climb) }
+
   ["best" | "climb" | "redo", digits, ..] = words else fail Fault { reason: expected_climb }
   kind = words[0]
   number = parse_cliff(digits)
@@ -94,6 +98,8 @@ fn add_climb(
 // Finds the climb that a redo line carries on from, so that the line is judged in its turn. Returns
 // none if the climb's own line is bad, which is refused when it's reached.
 fn read_ahead(number: LevelNumber, lines: [Str]) -> Game? {
+  claim if result is some(climb) { is_climb_on(number, climb) }
+
   for line in lines {
     words = line.words().list()
     if words is ["climb", digits, ..] and digits.parse_digits(10) == number {
@@ -106,6 +112,13 @@ fn read_ahead(number: LevelNumber, lines: [Str]) -> Game? {
 
 // Plays the moves and takes them back, so only what could have been played can be redone.
 fn with_undone(take climb: Game, moves: [Ledge]) -> Game {
+  proved require has_no_move_after_a_win(climb)
+  claim if succeeds {
+    result.puzzle == (old climb).puzzle and has_no_move_after_a_win(result)
+  }
+
+  claim if succeeds { result.moves == (old climb).moves }
+
   var game = replay(climb, moves)
   for _ in moves { _ = game.undo() }
   game

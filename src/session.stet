@@ -24,11 +24,12 @@ pub type Session {
   // A best was won on its own cliff, even if it came from a file.
   claim every number, win in @best { is_puzzle_of(number, win.puzzle) }
 
-  // Nothing that's done on one cliff changes another's climb or best.
+  // Nothing that's done on one cliff changes another's climb, undone moves or best.
   claim every method {
     every other: LevelNumber {
       if other != old @number {
         @moves_on(other) == (old self).moves_on(other)
+          and @undone_on(other) == (old self).undone_on(other)
           and @best.get(other) == (old @best).get(other)
       }
     }
@@ -56,7 +57,9 @@ pub type Session {
 
 pub fn Session.new(number: LevelNumber) -> Session {
   claim result.number == number and result.best.is_empty()
-  claim every other: LevelNumber { result.moves_on(other).is_empty() }
+  claim every other: LevelNumber {
+    result.moves_on(other).is_empty() and result.undone_on(other).is_empty()
+  }
 
   Session { number, diagram: diagram_of(number), game: new_game(number) }
 }
@@ -72,9 +75,9 @@ pub fn Session.resume(
   claim result.number == number
   claim every other: LevelNumber {
     if (old climbs).get(other) is some(climb) {
-      result.moves_on(other) == climb.moves
+      result.moves_on(other) == climb.moves and result.undone_on(other) == climb.undone
     } else {
-      result.moves_on(other).is_empty()
+      result.moves_on(other).is_empty() and result.undone_on(other).is_empty()
     }
   }
 
@@ -96,7 +99,7 @@ pub fn Session.resume(
 }
 
 pub fn new_game(number: LevelNumber) -> Game {
-  claim is_climb_on(number, result) and result.moves.is_empty()
+  claim is_climb_on(number, result) and result.route().is_empty()
 
   Game(Puzzle.solve(diagram_of(number).cliff, level(number).budget))
 }
@@ -133,12 +136,16 @@ fn Session.view(self) -> Text {
 pub fn Session.answer(edit self, typed: Command) -> Text {
   // A command either goes to a cliff and keeps the climb that it leaves, or stays with that climb.
   claim if destination(old @number, typed) is some(number) and 1 <= number <= level_count {
-    succeeds and @number == number and @moves_on(old @number) == (old @game).moves
+    succeeds
+      and @number == number
+      and @moves_on(old @number) == (old @game).moves
+      and @undone_on(old @number) == (old @game).undone
   } else {
     succeeds and @number == old @number and match typed {
       :play(ledges) => is_line_played(old @game, ledges, @game)
       :undo(count) => is_undone(old @game, count, @game)
-      :restart => @game.moves.is_empty()
+      :redo(count) => is_redone(old @game, count, @game)
+      :restart => @game.route().is_empty()
       else => identical(self, old self)
     }
   }
@@ -178,17 +185,20 @@ pub spec fn is_climb_on(number: LevelNumber, climb: Game) -> Bool {
   is_puzzle_of(number, climb.puzzle) and has_no_move_after_a_win(climb)
 }
 
+// This covers the undone moves too, so redo can't carry on past a win.
 pub spec fn has_no_move_after_a_win(climb: Game) -> Bool {
-  every at in 0..climb.moves.size {
-    not climb.puzzle.cliff.end(start, climb.moves[..at]).is_won()
+  every at in 0..climb.route().size {
+    not climb.puzzle.cliff.end(start, climb.route()[..at]).is_won()
   }
 }
 
 // Just the line's moves were made, in order, and only a win or an illegal move cut them short.
+// If any was made, there's nothing left to redo.
 pub spec fn is_line_played(before: Game, ledges: [Ledge], after: Game) -> Bool {
   played = after.moves.size - before.moves.size
   0 <= played <= ledges.size
     and after.moves == before.moves + ledges[..played]
+    and (if played == 0 { after.undone == before.undone } else { after.undone.is_empty() })
     and if played < ledges.size and not after.position.is_won() {
       not after.puzzle.cliff.is_legal(after.puzzle.allowance, after.position, ledges[played])
     }
@@ -196,6 +206,21 @@ pub spec fn is_line_played(before: Game, ledges: [Ledge], after: Game) -> Bool {
 
 pub spec fn is_undone(before: Game, count: Count, after: Game) -> Bool {
   after.moves == before.moves[..max(before.moves.size - count, 0)]
+    and after.route() == before.route()
+    and after.puzzle == before.puzzle
+}
+
+pub spec fn is_redone(before: Game, count: Count, after: Game) -> Bool {
+  after.moves.size == before.moves.size + min(count, before.undone.size)
+    and after.route() == before.route()
+    and after.puzzle == before.puzzle
+}
+
+// Taking back some moves and redoing as many leaves the climb exactly as it was.
+pub proof fn redo_restores(first: Game, count: Count, between: Game, last: Game) {
+  require count <= first.moves.size
+  require is_undone(first, count, between), is_redone(between, count, last)
+  claim last == first
 }
 
 pub spec fn is_kept_or_beaten(
@@ -255,6 +280,7 @@ fn Session.play(edit self, ledges: [Ledge]) -> Text {
     invariant played == at and @game.moves == (old @game).moves + ledges[..at]
     invariant @game.puzzle == (old @game).puzzle and not @game.position.is_won()
     invariant has_no_move_after_a_win(@game)
+    invariant if at == 0 { @game.undone == (old @game).undone } else { @game.undone.is_empty() }
 
     @game.play(ledge) catch refusal {
       notes.push(screen.refused(@game, ledge, refusal))
@@ -295,6 +321,8 @@ fn Session.undo(edit self, count: Count) -> Text {
 
 // Brings back this many undone moves, or all of them if there are fewer.
 fn Session.redo(edit self, count: Count) -> Text {
+  claim @number == old @number and is_redone(old @game, count, @game)
+
   var redone = 0
   while redone < count and @game.redo() is not none { redone += 1 }
   if redone == 0 { return "There's no move to redo." }
