@@ -19,21 +19,25 @@ fewest moves with that many hairs.
 
 Build it with `stet build`, and run `tmp/main`. Type a ledge's letter to place a double there, or to
 recall the one that's there. A line can have several letters, with spaces between them. The other
-commands are `undo`, `undo N`, `hint`, `moves`, `look`, `restart`, `next`, `cliffs`, `cliff N`,
-`help` and `quit`. This earns three stars on the first cliff:
+commands are `undo`, `undo N`, `redo`, `redo N`, `hint`, `moves`, `look`, `restart`, `next`,
+`cliffs`, `cliff N`, `help` and `quit`. This earns three stars on the first cliff:
 
     echo 'a b c c b a' | tmp/main
 
-Each cliff keeps its climb until you `restart` it. To keep your climbs and stars after you quit,
-start the game with `--save FILE`. The file is plain text, so you can send a climb to a friend:
+Each cliff keeps its climb until you `restart` it. You can `redo` the moves that you've taken back
+there until you restart or play a move by its letter. To keep your climbs, undone moves and stars
+after you quit, start the game with `--save FILE`. The file is plain text, so you can send a climb
+to a friend:
 
     last-hairs 1
     cliff 3
     best 1 a b c c b a
     climb 1 a b c c b a
     climb 3 a b d
+    redo 3 a c e
 
 Its moves are played again when it's read, and a file with a bad line is refused and left alone.
+A `redo` line carries on from its cliff's `climb`, so mend or delete it if you edit that climb.
 One game can have a file at a time. That's what FILE.lock beside it is for, and you can delete that
 whenever no game is running.
 
@@ -48,7 +52,7 @@ of 19 ledges takes seconds to begin.
 For any cliff of up to 26 ledges:
 
 - Hairs in hand plus doubles on ledges always equal the starting number.
-- No move or undo makes a double appear or leave unless all of its helpers are in place.
+- No move, undo or redo makes a double appear or leave unless all of its helpers are in place.
 - There is a complete solution, and the allowance is just the number of hairs that one uses, cleanup
   included. A tight cliff allows the fewest that will do. A roomy one allows at most one more, and
   does allow it whenever that would save a move.
@@ -69,9 +73,14 @@ For any series of commands:
 - A line plays just its moves, in order, up to the first refusal or win. While a cliff is won, it
   takes no more moves.
 - `undo N` takes back the last N moves, or all of them if there are fewer, and `restart` drops them
-  all. `next` and `cliff N` go to the right cliff, if it exists, and change no climb. No other
-  command changes anything.
-- Nothing that you do on one cliff changes another's climb or best.
+  all. `redo N` plays the last N that were taken back, or all of them if there are fewer. `next` and
+  `cliff N` go to the right cliff, if it exists, and change no climb. No other command changes
+  anything.
+- If you take back some moves and then redo as many, your climb is exactly as it was.
+- Your hairs, moves and stars go by the climb's moves alone, whether they were typed or redone.
+- A move that's played by its letter leaves nothing to redo on its cliff, and so does `restart`.
+  Nothing else drops an undone move.
+- Nothing that you do on one cliff changes another's climb, undone moves or best.
 - A cliff's best rating was earned on that cliff, is as good as every win there, and never gets
   worse. Stars count first, then hairs, then moves. Of equally good wins, the earlier stays.
 
@@ -79,6 +88,7 @@ For any save file, however it's edited:
 
 - Every position is reached by legal moves on its own cliff, with none after a win. Every best is a
   series of legal moves that wins on its own cliff, and has just the stars that those moves earn.
+- The moves that can be redone are legal too, each in its turn, with none after a win.
 - A climb that wins counts toward its cliff's best, and only replaces a best that it beats.
 
 The proofs begin once a line has been read as a command, and stop before an answer is put into
@@ -90,8 +100,9 @@ words. They're about calls that return, so they don't rule out a crash or a sear
   are listed as not played. The answers are compared, letter for letter, with those of a plain model
   (src/model.tests), on generated play and on a tour of each cliff. The opening screen, help and
   the answers to odd input have example tests.
-- That coming back to a file gives the answers that staying would have. The file's text is compared
-  with the model's after each turn of generated play, which also stops and comes back at random.
+- That coming back to a file gives the answers that staying would have, `redo`'s included. The
+  file's text is compared with the model's after each turn of generated play, which also stops and
+  comes back at random.
 - That a file's lines are read as the moves that they list, which files are refused, and why.
 - That a change is saved before it's answered, that a kill, a power cut or a failing disk leaves the
   file whole, that a second game is kept out, and that no file is touched without `--save`.
