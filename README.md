@@ -53,21 +53,22 @@ For any cliff of up to 26 ledges:
 
 - Hairs in hand plus doubles on ledges always equal the starting number.
 - No move, undo or redo makes a double appear or leave unless all of its helpers are in place.
-- There is a complete solution, and the allowance is just the number of hairs that one uses, cleanup
-  included. A tight cliff allows the fewest that will do. A roomy one allows at most one more, and
-  does allow it whenever that would save a move.
+- The cliff can be solved, and you start with just the hairs that a complete solution uses, cleanup
+  included. A tight cliff gives you the fewest that will do. A roomy one gives you at most one more,
+  and always does if that would save a move.
 - The game is won exactly when a double has been on the top ledge and every hair is in hand. The
   top ledge is one that was found in the drawing's first row.
 - Until then, a move is refused exactly when it's illegal. A refusal changes nothing, and its reason
   is true: there's no such ledge, a helper is missing, or all that's lacking is a hair.
-- You can't get stuck, and there's a hint until you've won. Its move and distance are those of a
-  finish that wins within the allowance, and is the shortest with the hairs that it may use.
+- You can't get stuck, and there's a hint until you've won. It gives the first move and the length
+  of the shortest way to win with the fewest hairs. If you've already had more than that out at
+  once, it may use as many as you did.
 - The star for hairs is withheld exactly when fewer hairs would do, and the star for moves exactly
-  when a shorter solution exists with no more hairs. The stars are added up correctly.
+  when a shorter solution exists with no more hairs. A climb's stars are added up correctly.
 - The numbers behind "it can be done with 4" and "it can be done in 14 with 5 hairs" can be reached,
   and can't be bettered.
 
-For any series of commands:
+For any series of commands in one sitting:
 
 - The game is played on the cliff that's read from the chosen cliff's drawing, with its budget.
 - A line plays just its moves, in order, up to the first refusal or win. While a cliff is won, it
@@ -84,22 +85,24 @@ For any series of commands:
 - A cliff's best rating was earned on that cliff, is as good as every win there, and never gets
   worse. Stars count first, then hairs, then moves. Of equally good wins, the earlier stays.
 
-For any save file, however it's edited:
+For any save file that the game accepts, however it's edited:
 
 - Every position is reached by legal moves on its own cliff, with none after a win. Every best is a
   series of legal moves that wins on its own cliff, and has just the stars that those moves earn.
 - The moves that can be redone are legal too, each in its turn, with none after a win.
 - A climb that wins counts toward its cliff's best, and only replaces a best that it beats.
 
-The proofs begin once a line has been read as a command, and stop before an answer is put into
-words. They're about calls that return, so they don't rule out a crash or a search that never ends.
+The proofs begin once a typed line has been read as a command, or a file as climbs and bests. They
+stop before anything is printed or saved. So it's proved that a file can't give you a star that its
+moves don't earn, but only tested that your stars and climbs are still there when you come back. The
+proofs also don't rule out a crash, or a search that never ends.
 
 ## What's only tested
 
-- Everything that's printed, including the picture, which helpers a refusal names, and which moves
-  are listed as not played. The answers are compared, letter for letter, with those of a plain model
-  (src/model.tests), on generated play and on a tour of each cliff. The opening screen, help and
-  the answers to odd input have example tests.
+- Everything that's printed, including the picture, the total of stars in `cliffs`, which helpers a
+  refusal names, and which moves are listed as not played. The answers are compared, letter for
+  letter, with those of a plain model (src/model.tests), on generated play and on a tour of each
+  cliff. The opening screen, help and the answers to odd input have example tests.
 - That coming back to a file gives the answers that staying would have, `redo`'s included. The
   file's text is compared with the model's after each turn of generated play, which also stops and
   comes back at random.
