@@ -44,3 +44,69 @@ Each of these was seen, and loses something without a warning. No rule clearly f
   started at once, and 100 kills during saves. A power cut and a second user weren't tried.
 - Five million moves were played, undone and redone with `--save` in 2 s. With a climb that long,
   even `look` takes 0.25 s, but no player would get there.
+
+## 2027-01-08, a second look at the same code
+One new bug, which is rare, and another way into the bug above. Both need `--save` and a symbolic
+link. None was found in ordinary play.
+
+### The bug above also happens when the link is a folder
+Input:
+1. `mkdir ann bob`, then `echo 'a b c c b a' | tmp/main --save bob/game.txt`.
+2. `ln -s ann player`, then start `tmp/main --save player/game.txt` and leave it running.
+3. `ln -sfn bob player`, type `a` in the running game, and quit.
+
+Right answer: as above, bob/game.txt keeps its three stars, since this game never opened it.
+
+What it did: it exited with 0, and bob/game.txt held `climb 1 a` and gave `Stars: 0 of 30`.
+ann/game.txt didn't have the move. Here FILE itself is never a link, so try a fix on both inputs.
+
+### Bug: through a link to another folder, a power cut can take back stars that were shown
+This was seen with the real `main` on Stet's simulated disk. It takes two faults close together.
+
+Input:
+1. saves/real.txt holds a new game, and game.txt is a symbolic link to it.
+2. With `--save game.txt`, type `a b c c b a`. The game is killed during the last sync of that save,
+   or that sync fails.
+3. Start it again with `--save game.txt`. It shows the win with three stars, and exits with 0.
+4. The power is cut.
+
+Right answer: the stars are still there, since the second sitting showed them and ended normally
+(NOTES.md, rules 9 and 10). They are kept if the file is named directly, or the link is beside it.
+
+What it did: saves/real.txt was a new game again, with no `best` and no `climb`.
+
+To see it, add this to src/main.tests and run `stet test --thorough --only linked`:
+
+    test "a linked save outlasts a power cut" with scenarios {
+      with_game(() => {
+        write_file("saves/real.txt", new_file)
+        main_host().run_function(() => file_details.make_symlink("saves/real.txt", "game.txt"))
+        main_host().run_function(() => io.sync_parent("game.txt"))
+        check_all_or_nothing("--save game.txt", input: "a b c c b a\n")
+      })
+    }
+
+### For the owner to decide
+- **A save in a shared folder may only open for its first player.** FILE is made with mode 644 under
+  the usual umask, but FILE.lock gets 600 and stays behind. By `stet doc io.lock`, another user is
+  then refused until it's deleted. The modes were seen, but a second user wasn't tried.
+- **A save that's named like another's lock defeats that lock.** With games running on both `g` and
+  `g.lock`, a change in the latter lets a second game into `g`. The first game's next move then
+  erases the second's stars, without a warning.
+
+### What was tried
+- Every position that can be reached short of a win on the ten cliffs, with each count of most hairs
+  out: 10,100 in all. The ledges and peach in the picture, the counts, the lists of moves, the
+  hint's move and distance, and the words of all 68,159 refusals agreed with a separate solver,
+  whose helpers were copied from the drawings by eye.
+- Simulated kills, power cuts and failing disks while saving to a missing, an empty, a plain and a
+  linked file. On a real disk, limits on file size and open files gave exit code 1 and a whole file.
+- Ctrl-C's signal, a hang-up, stopping and resuming, 200 s with nothing typed, output left unread
+  for two minutes, and streams that were closed, full or non-blocking. No answered move was lost.
+- Odd options, names that are very long or not UTF-8, `..` after a linked folder, a save renamed
+  during a game, and a lock that's a folder, a pipe or a link.
+- Saves in UTF-16, with only CR endings, with a wrapped line or no-break spaces, full of zero bytes,
+  or pasted twice. Each was refused at the right line and left alone.
+- In a copy, adding four cliffs as README.md says: a single ledge, a pyramid of 15, a ladder of 26,
+  and one with two ledges in its first row. Each began and gave a hint within a second, and an older
+  save still opened.
