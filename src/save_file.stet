@@ -40,8 +40,9 @@ pub fn SaveFile.load(edit self) -> Session {
   }
 
   if saved is some(sitting) {
-    // An interrupted save may have left a game that a power cut could still take back.
-    io.sync_parent(@path)
+    // An interrupted save or a copy may have left a game that a power cut could still take back.
+    io.sync(@path)
+    io.sync_parent(file_details.resolve_link(@path))
     @kept = save.encode(sitting)
     return sitting
   }
