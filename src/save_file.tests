@@ -1,5 +1,8 @@
 // What becomes of a save when links, files and disks change around the real main.
-import server/scenarios { check_all_or_nothing, main_host, read_file, run_command, write_file }
+import server/scenarios {
+  HostProcess, becomes_true, check_all_or_nothing, main_host, read_file, run_command, start_command,
+  write_file,
+}
 import ./main
 
 fn with_game(scene: fn()) { scenarios.run(main.main, autostart: false, scene) }
@@ -62,5 +65,33 @@ test "a game that was opened outlasts a power cut, even if it was only just copi
     expect run_command("--save {way.typed}", input: "quit\n").exit_code == 0
     main_host().edit_disk(disk => disk.restart(losses))
     expect read_file("ann/game.txt") == won_file
+  })
+}
+
+// Starts a game, and waits for its opening screen.
+fn start_game(typed: Str) -> HostProcess {
+  game = start_command("--save {typed}")
+  expect becomes_true(1s, () => game.stdout().contains("== Cliff"))
+  game
+}
+
+// Types the last of a game's input, and returns its exit code.
+fn end_game(game: HostProcess, input: Str) -> Int? {
+  game.type_text(input)
+  game.close_input()
+  game.wait_for_exit(1s)
+}
+
+test "switching a link during a game leaves the other player's save alone" with scenarios {
+  typed = each("game.txt", "player/game.txt")
+  with_game(() => {
+    write_file("ann/game.txt", new_file)
+    write_file("bob/game.txt", won_file)
+    point_links_at("ann")
+    game = start_game(typed)
+    point_links_at("bob")
+    expect end_game(game, "a\n") == 0
+    expect read_file("bob/game.txt") == won_file
+    expect read_file("ann/game.txt") == "{new_file}climb 1 a\n"
   })
 }
