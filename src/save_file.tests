@@ -4,6 +4,7 @@ import server/scenarios {
   write_file,
 }
 import ./main
+import ./model { Model }
 
 fn with_game(scene: fn()) { scenarios.run(main.main, autostart: false, scene) }
 
@@ -93,5 +94,91 @@ test "switching a link during a game leaves the other player's save alone" with 
     expect end_game(game, "a\n") == 0
     expect read_file("bob/game.txt") == won_file
     expect read_file("ann/game.txt") == "{new_file}climb 1 a\n"
+  })
+}
+
+table Line  | typed: Str {
+  one_move  | "a"
+  six_moves | "a b c c b a"
+  undo      | "undo"
+  restart   | "restart"
+  next      | "next"
+  look      | "look"
+}
+
+fn answer(edit model: Model, line: Line) -> Text {
+  match line {
+    :one_move => model.play(['a'])
+    :six_moves => model.play(['a', 'b', 'c', 'c', 'b', 'a'])
+    :undo => model.undo(1)
+    :restart => model.restart()
+    :next => model.next()
+    :look => model.look()
+  }
+}
+
+// What can happen while Ann is playing.
+type Step = enter(Line) | point_at_ann | point_at_bob | swap_folders
+
+// Ann's running game, and what's right for it. Her folder and Bob's can swap names.
+type World {
+  game: HostProcess,
+  model: Model,
+  anns_folder: Text = "ann",
+  bobs_folder: Text = "bob",
+  anns_file: Text? = new_file,
+  bobs_file: Text?,
+}
+
+fn World.take_step(edit self, step: Step) {
+  match step {
+    :enter(line) => @enter(line)
+    :point_at_ann => point_links_at(@anns_folder)
+    :point_at_bob => point_links_at(@bobs_folder)
+    :swap_folders => {
+      main_host().run_function(() => { _ = io.swap("ann", "bob") })
+      swap(edit @anns_folder, edit @bobs_folder)
+    }
+  }
+}
+
+fn World.enter(edit self, line: Line) {
+  shown = "{@game.stdout()}\n{answer(edit @model, line)}\n\n"
+  @game.type_text("{line.typed}\n")
+  expect becomes_true(1s, () => @game.stdout() == shown)
+  @anns_file = @model.file()
+}
+
+fn World.check_files(self) {
+  expect read_file("{@anns_folder}/game.txt") == @anns_file
+  expect read_file("{@bobs_folder}/game.txt") == @bobs_file
+}
+
+// A save that's missing or just like Ann's can't be told from hers by what it holds.
+table Neighbor | file: Str? {
+  with_stars   | won_file
+  just_begun   | new_file
+  not_begun    | none
+}
+
+test "a game keeps to its own save, whatever happens around it" (
+  way: Way,
+  bob: Neighbor,
+  steps: List<Step>,
+) with scenarios {
+  with_game(() => {
+    write_file("ann/game.txt", new_file)
+    main_host().run_function(() => io.make_folders("bob"))
+    if bob.file is some(text) { write_file("bob/game.txt", text) }
+    point_links_at("ann")
+    var world = World { game: start_game(way.typed), model: Model(1), bobs_file: bob.file }
+    for step in steps {
+      world.take_step(step)
+      world.check_files()
+    }
+
+    expect end_game(world.game, "") == 0
+    scenarios.power_loss()
+    world.check_files()
   })
 }
