@@ -25,6 +25,7 @@
 12. Nothing that I do on one cliff changes another's climb, undone moves or best.
 13. If I take back some moves and then redo as many, my climb is exactly as it was.
 14. A redone move counts toward my hairs, moves and stars just as a typed one does.
+15. A game writes to no save but the one that it opened.
 
 ## Other rules
 - Five cliffs allow just the fewest hairs, and the other five have one to spare.
@@ -68,3 +69,6 @@
   command that wasn't saved isn't answered. Missing folders aren't made.
 - While one game has a file, a second is refused at once as `in use`, even through a symbolic link.
   The lock is on FILE.lock, which stays behind but means nothing once its game has ended.
+- A game keeps to the file that it opened, even if a link is switched or its folder is moved. If
+  that folder is deleted, saves fail until one is made in the same place. Errors name the file as it
+  was typed.

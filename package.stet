@@ -4,6 +4,7 @@ stet 55 sha384:26ddffcae810c9e652173bd82c143449b901fbec22662ef3d37be99e9c436ea6b
 // a name beside a file can't be listed here unless its folder is known.
 limits src/main.stet
   may edit anything
-  only src/save_file may use files except files.read
+  only src/save_file, src/pinned_file may use files except files.read
   only src/save_file may use file_details.resolve_link
+  only src/pinned_file may use system.Path.parent
   may run nothing

@@ -1,13 +1,14 @@
-// The file that --save names. This is the only module that writes to files.
+// The file that --save names. Only this module and pinned_file write to files.
 import file_details
 import io
 import system { unquoted_line }
+import ./pinned_file { PinnedFile }
 import ./save
 import ./session { Session }
 
-// `kept` is the text of the game that the file holds, though a player may have laid it out
-// otherwise.
-pub type SaveFile { path: Path, _lock: io.Lock, kept: Text = "" }
+// `typed` is only for messages, since it may lead somewhere else by now. `kept` is the text of the
+// game that the file holds, though a player may have laid it out otherwise.
+pub type SaveFile { typed: Text, file: PinnedFile, _lock: io.Lock, kept: Text = "" }
 
 pub data Refused { name: Text, reason: Text }
 
@@ -24,25 +25,27 @@ pub fn SaveFile.open(path: Path) -> SaveFile {
 
   // Each save replaces the file, so the lock is a file of its own. It's beside the real file, so
   // that every link to that leads to the same lock.
-  lock = io.lock("{file_details.resolve_link(path)}.lock", 0s) catch e {
-    reason = if e.reason is :busy { "in use by another game" } else { "can't lock {e.unquoted()}" }
-    fail Refused { name: "{path}", reason }
-  }
+  real = file_details.resolve_link(path) catch e { fail lock_refusal(path, e) }
+  lock = io.lock("{real}.lock", 0s) catch e { fail lock_refusal(path, e) }
+  file = PinnedFile.open(real) catch e { fail io.error(path, e.reason) }
+  SaveFile { typed: "{path}", file, _lock: lock }
+}
 
-  SaveFile { path, _lock: lock }
+fn lock_refusal(path: Path, e: io.Error) -> Refused {
+  reason = if e.reason is :busy { "in use by another game" } else { "can't lock {e.unquoted()}" }
+  Refused { name: "{path}", reason }
 }
 
 // A missing or empty file begins a new game, and is written at once.
 pub fn SaveFile.load(edit self) -> Session {
-  contents = io.read(@path) catch io.Error { reason: :missing, .. } { List<u8>() }
-  saved = save.decode(contents.utf8_lossy()) catch bad {
-    fail Refused { name: "{@path}", reason: "line {bad.line_number}: {bad.reason}" }
+  contents = @file.read() catch e { fail @as_typed(e) }
+  saved = save.decode(contents?.utf8_lossy() else "") catch bad {
+    fail Refused { name: @typed, reason: "line {bad.line_number}: {bad.reason}" }
   }
 
   if saved is some(sitting) {
     // An interrupted save or a copy may have left a game that a power cut could still take back.
-    io.sync(@path)
-    io.sync_parent(file_details.resolve_link(@path))
+    @file.sync() catch e { fail @as_typed(e) }
     @kept = save.encode(sitting)
     return sitting
   }
@@ -56,6 +59,8 @@ pub fn SaveFile.load(edit self) -> Session {
 pub fn SaveFile.keep(edit self, sitting: Session) {
   text = save.encode(sitting)
   if text == @kept { return }
-  io.save(@path, text)
+  @file.save(text) catch e { fail @as_typed(e) }
   @kept = text
 }
+
+fn SaveFile.as_typed(self, e: io.Error) -> io.Error { io.Error { ..e, path: @typed } }

@@ -97,6 +97,54 @@ test "switching a link during a game leaves the other player's save alone" with 
   })
 }
 
+test "an error names the file as it was typed" with scenarios {
+  way = each(Way.all)
+  with_game(() => {
+    write_file("ann/game.txt", new_file)
+    point_links_at("ann")
+    scenarios.set_disk_fault(:full)
+    run = run_command("--save {way.typed}", input: "a\n")
+    expect run.exit_code == 1
+    expect run.stderr == "last-hairs: \"{way.typed}\": the disk is full\n"
+  })
+}
+
+test "a save works in a folder that can be written but not listed" with scenarios {
+  with_game(() => {
+    write_file("ann/game.txt", new_file)
+    main_host().run_function(() => file_details.chmod("ann", 0o300))
+    expect run_command("--save ann/game.txt", input: win).exit_code == 0
+    expect read_file("ann/game.txt") == won_file
+  })
+}
+
+test "a link that's switched from a deleted folder isn't followed" with scenarios {
+  with_game(() => {
+    write_file("ann/game.txt", new_file)
+    write_file("bob/notes.txt", "")
+    link("player", "ann")
+    game = start_game("player/game.txt")
+    main_host().run_function(() => io.remove_tree("ann"))
+    link("player", "bob")
+    expect end_game(game, "a\n") == 1
+    expect read_file("bob/game.txt") is none
+  })
+}
+
+test "a folder that's deleted and made again gets the next save" with scenarios {
+  with_game(() => {
+    write_file("ann/game.txt", new_file)
+    game = start_game("ann/game.txt")
+    main_host().run_function(() => {
+      io.remove_tree("ann")
+      io.make_folders("ann")
+    })
+
+    expect end_game(game, win) == 0
+    expect read_file("ann/game.txt") == won_file
+  })
+}
+
 table Line  | typed: Str {
   one_move  | "a"
   six_moves | "a b c c b a"
