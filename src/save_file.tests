@@ -145,6 +145,34 @@ test "a folder that's deleted and made again gets the next save" with scenarios 
   })
 }
 
+fn expect_stopped_by_edit(game: HostProcess, typed: Str, input: Str) {
+  shown = game.stdout()
+  game.type_text(input)
+  expect game.wait_for_exit(1s) == 1
+  expect game.stdout() == shown
+  expect game.stderr() == "last-hairs: {typed}: changed outside this game\n"
+}
+
+test "an edit during a game stops the next change, and is left alone" with scenarios {
+  edited = each("{new_file}best 2 a b a c c a b a\n", "")
+  with_game(() => {
+    game = start_game("game.txt")
+    write_file("game.txt", edited)
+    expect_stopped_by_edit(game, "game.txt", "a\n")
+    expect read_file("game.txt") == edited
+  })
+}
+
+test "a second game's stars are kept, though the first one's lock was deleted" with scenarios {
+  with_game(() => {
+    first = start_game("game.txt")
+    scenarios.remove_file("game.txt.lock")
+    expect run_command("--save game.txt", input: win).exit_code == 0
+    expect_stopped_by_edit(first, "game.txt", "a\n")
+    expect read_file("game.txt") == won_file
+  })
+}
+
 table Line  | typed: Str {
   one_move  | "a"
   six_moves | "a b c c b a"
