@@ -193,18 +193,35 @@ fn answer(edit model: Model, line: Line) -> Text {
   }
 }
 
+type Edit = paste_best | empty | add_blank_line | keep_size | garble | put_back
+
+fn edited(text: Str, how: Edit) -> Text {
+  match how {
+    :paste_best => "{text}best 2 a b a c c a b a\n"
+    :empty => ""
+    :add_blank_line => "{text}\n"
+    :keep_size => text.replace("last-hairs ", "last-hairs\t")
+    :garble => "peaches"
+    :put_back => text
+  }
+}
+
 // What can happen while Ann is playing.
-type Step = enter(Line) | point_at_ann | point_at_bob | swap_folders
+type Step = enter(Line) | point_at_ann | point_at_bob | swap_folders | edit_file(Edit) | second_game
 
 // Ann's running game, and what's right for it. Her folder and Bob's can swap names.
 type World {
   game: HostProcess,
+  typed: Text,
   model: Model,
   anns_folder: Text = "ann",
   bobs_folder: Text = "bob",
   anns_file: Text? = new_file,
   bobs_file: Text?,
+  was_stopped: Bool = false,
 }
+
+fn World.anns_path(self) -> Text { "{@anns_folder}/game.txt" }
 
 fn World.take_step(edit self, step: Step) {
   match step {
@@ -215,18 +232,37 @@ fn World.take_step(edit self, step: Step) {
       main_host().run_function(() => { _ = io.swap("ann", "bob") })
       swap(edit @anns_folder, edit @bobs_folder)
     }
+    :edit_file(how) => {
+      text = edited(@model.file(), how)
+      write_file(@anns_path(), text)
+      @anns_file = text
+    }
+    :second_game => {
+      scenarios.remove_file("{@anns_path()}.lock")
+      _ = run_command("--save {@anns_path()}", input: "cliff 2\nrestart\na b a c c a b a\n")
+      @anns_file = read_file(@anns_path())
+    }
   }
 }
 
 fn World.enter(edit self, line: Line) {
+  before = @model.file()
   shown = "{@game.stdout()}\n{answer(edit @model, line)}\n\n"
+  if @model.file() != before {
+    @was_stopped = @anns_file != before
+    if @was_stopped {
+      return expect_stopped_by_edit(@game, @typed, "{line.typed}\n")
+    }
+
+    @anns_file = @model.file()
+  }
+
   @game.type_text("{line.typed}\n")
   expect becomes_true(1s, () => @game.stdout() == shown)
-  @anns_file = @model.file()
 }
 
 fn World.check_files(self) {
-  expect read_file("{@anns_folder}/game.txt") == @anns_file
+  expect read_file(@anns_path()) == @anns_file
   expect read_file("{@bobs_folder}/game.txt") == @bobs_file
 }
 
@@ -237,23 +273,31 @@ table Neighbor | file: Str? {
   not_begun    | none
 }
 
-test "a game keeps to its own save, whatever happens around it" (
+table Ending   | typed: Str {
+  quit         | "quit\n"
+  end_of_input | ""
+}
+
+test "a game keeps to its own save and spares edits, whatever happens around it" (
   way: Way,
   bob: Neighbor,
   steps: List<Step>,
+  ending: Ending,
 ) with scenarios {
   with_game(() => {
     write_file("ann/game.txt", new_file)
     main_host().run_function(() => io.make_folders("bob"))
     if bob.file is some(text) { write_file("bob/game.txt", text) }
     point_links_at("ann")
-    var world = World { game: start_game(way.typed), model: Model(1), bobs_file: bob.file }
+    game = start_game(way.typed)
+    var world = World { game, typed: way.typed, model: Model(1), bobs_file: bob.file }
     for step in steps {
       world.take_step(step)
       world.check_files()
+      if world.was_stopped { return }
     }
 
-    expect end_game(world.game, "") == 0
+    expect end_game(game, ending.typed) == 0
     scenarios.power_loss()
     world.check_files()
   })
