@@ -25,7 +25,8 @@
 12. Nothing that I do on one cliff changes another's climb, undone moves or best.
 13. If I take back some moves and then redo as many, my climb is exactly as it was.
 14. A redone move counts toward my hairs, moves and stars just as a typed one does.
-15. A game writes to no save but the one that it opened.
+15. A game writes to no save but the one that it opened. Outside the very instant of a save, it
+    never writes over an edit made there since it last read or wrote it.
 
 ## Other rules
 - Five cliffs allow just the fewest hairs, and the other five have one to spare.
@@ -72,3 +73,6 @@
 - A game keeps to the file that it opened, even if a link is switched or its folder is moved. If
   that folder is deleted, saves fail until one is made in the same place. Errors name the file as it
   was typed.
+- A file has been edited if its bytes aren't exactly those that the game last read or wrote, or if a
+  link has taken its place. A command that would change it then ends the game with exit code 1 and
+  `changed outside this game`, unanswered. Other commands, including `quit`, are answered as usual.

@@ -41,6 +41,10 @@ A `redo` line carries on from its cliff's `climb`, so mend or delete it if you e
 One game can have a file at a time. That's what FILE.lock beside it is for, and you can delete that
 whenever no game is running.
 
+Quit before you edit the file. If it's changed during a game, the next command that would be saved
+ends the game with `changed outside this game`, and the file is left as you edited it. An edit in
+the very instant of a save may be missed, and lost.
+
 To add a cliff, draw it in src/levels.stet and raise `level_count`. Its helpers are read from the
 drawing, and its allowance is found by solving it. Its budget is tight, or roomy if it may have a
 spare hair. src/model.tests has a line for each cliff. A drawing that breaks the rules at the top of

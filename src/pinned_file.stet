@@ -6,7 +6,8 @@ pub type PinnedFile {
   folder: io.Folder,
   name: Text,
   folder_path: Path,
-  opened_at: Text?,  // where `folder_path` led when the file was opened
+  opened_at: Text?,     // where `folder_path` led when the file was opened
+  seen: List<u8> = [],  // what was last read or saved
 }
 
 // The last name in `path` mustn't be a link. The file needn't exist, but its folder must.
@@ -20,9 +21,10 @@ pub fn PinnedFile.open(path: Path) -> PinnedFile {
   PinnedFile { folder, name: name.text(), folder_path, opened_at }
 }
 
-// Returns none if the file is missing.
-pub fn PinnedFile.read(self) -> List<u8>? {
-  @folder.read(@name) catch io.Error { reason: :missing, .. } { none }
+// A missing file is read as empty.
+pub fn PinnedFile.read(edit self) -> List<u8> {
+  @seen = @folder.read(@name) catch io.Error { reason: :missing, .. } { List<u8>() }
+  @seen
 }
 
 // Makes the file outlast a power cut, as far as its disk and its folder's permissions allow.
@@ -31,9 +33,24 @@ pub fn PinnedFile.sync(self) {
   @folder.sync() catch io.Error { reason: :unsupported, .. } {}
 }
 
+// Fails with `changed`, and leaves the file alone, if it was edited since the last read or save.
 pub fn PinnedFile.save(edit self, text: Str) {
   @reopen_if_deleted()
+  if @is_edited() { fail @folder.error(@name, :changed) }
   @folder.save(@name, text)
+  @seen = copy text.bytes
+}
+
+fn PinnedFile.is_edited(self) -> Bool {
+  contents = @folder.read(@name) catch e {
+    match e.reason {
+      :missing => return false
+      :link => return true  // It leads to some other file.
+      else => fail e
+    }
+  }
+
+  contents != @seen
 }
 
 // A folder that was deleted may have been made again in the same place.

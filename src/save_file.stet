@@ -39,7 +39,7 @@ fn lock_refusal(path: Path, e: io.Error) -> Refused {
 // A missing or empty file begins a new game, and is written at once.
 pub fn SaveFile.load(edit self) -> Session {
   contents = @file.read() catch e { fail @as_typed(e) }
-  saved = save.decode(contents?.utf8_lossy() else "") catch bad {
+  saved = save.decode(contents.utf8_lossy()) catch bad {
     fail Refused { name: @typed, reason: "line {bad.line_number}: {bad.reason}" }
   }
 
@@ -59,7 +59,14 @@ pub fn SaveFile.load(edit self) -> Session {
 pub fn SaveFile.keep(edit self, sitting: Session) {
   text = save.encode(sitting)
   if text == @kept { return }
-  @file.save(text) catch e { fail @as_typed(e) }
+  @file.save(text) catch e {
+    if e.reason is :changed {
+      fail Refused { name: @typed, reason: "changed outside this game" }
+    }
+
+    fail @as_typed(e)
+  }
+
   @kept = text
 }
 

@@ -163,6 +163,17 @@ test "an edit during a game stops the next change, and is left alone" with scena
   })
 }
 
+test "a link that's put in the file's place is an edit, wherever it leads" with scenarios {
+  target = each("same.txt", "missing.txt")
+  with_game(() => {
+    write_file("same.txt", new_file)
+    game = start_game("game.txt")
+    link("game.txt", target)
+    expect_stopped_by_edit(game, "game.txt", "a\n")
+    expect read_file("same.txt") == new_file and read_file("missing.txt") is none
+  })
+}
+
 test "a second game's stars are kept, though the first one's lock was deleted" with scenarios {
   with_game(() => {
     first = start_game("game.txt")
