@@ -1,4 +1,5 @@
 // What becomes of a save when links, files and disks change around the real main.
+import sim
 import server/scenarios {
   HostProcess, becomes_true, check_all_or_nothing, main_host, read_file, run_command, start_command,
   write_file,
@@ -181,6 +182,26 @@ test "a second game's stars are kept, though the first one's lock was deleted" w
     expect run_command("--save game.txt", input: win).exit_code == 0
     expect_stopped_by_edit(first, "game.txt", "a\n")
     expect read_file("game.txt") == won_file
+  })
+}
+
+test "two games that save at once keep each win that they answer" with scenarios {
+  operation = each(1..=30)
+  with_game(() => {
+    first = start_game("game.txt")
+    scenarios.remove_file("game.txt.lock")
+    (first_code, second) = sim.pause_at_file_operation(
+      operation,
+      500ms,
+      () => end_game(first, win),
+      _ => run_command("--save game.txt", input: "cliff 2\na b a c c a b a\n"),
+    )
+
+    if operation == 30 { expect second is none }  // So no operation was left out.
+    saved = read_file("game.txt") else ""
+    expect (first_code == 0) == saved.contains("best 1")
+    expect (second?.exit_code == 0) == saved.contains("best 2")
+    expect saved.contains("best")
   })
 }
 
