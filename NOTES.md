@@ -69,7 +69,9 @@
 - A file that's refused, can't be read or can't be written ends the game with exit code 1, and a
   command that wasn't saved isn't answered. Missing folders aren't made.
 - While one game has a file, a second is refused at once as `in use`, even through a symbolic link.
-  The lock is on FILE.lock, which stays behind but means nothing once its game has ended.
+  The lock is on FILE.lock, which stays behind but means nothing once its game has ended. If it's
+  deleted during a game, a second can start, and whichever saves first has edited the other's file.
+  Saves take turns by a lock on the folder, and go ahead without it after waiting two seconds.
 - A game keeps to the file that it opened, even if a link is switched or its folder is moved. If
   that folder is deleted, saves fail until one is made in the same place. Errors name the file as it
   was typed.

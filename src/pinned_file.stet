@@ -36,9 +36,17 @@ pub fn PinnedFile.sync(self) {
 // Fails with `changed`, and leaves the file alone, if it was edited since the last read or save.
 pub fn PinnedFile.save(edit self, text: Str) {
   @reopen_if_deleted()
+  _turn = @take_turn()
   if @is_edited() { fail @folder.error(@name, :changed) }
   @folder.save(@name, text)
   @seen = copy text.bytes
+}
+
+// Keeps another game's save from coming between this one's check and its write. The lock is on the
+// folder, since a lock file can be deleted. If the folder can't be locked, or some other program
+// holds it, the save goes ahead on its check alone.
+fn PinnedFile.take_turn(self) -> io.Lock? {
+  @folder.lock(2s) catch io.Error { reason: :busy | :denied | :unsupported, .. } { none }
 }
 
 fn PinnedFile.is_edited(self) -> Bool {

@@ -205,6 +205,15 @@ test "two games that save at once keep each win that they answer" with scenarios
   })
 }
 
+test "another program's lock on the folder doesn't stop a save" with scenarios {
+  with_game(() => {
+    write_file("ann/game.txt", new_file)
+    _held = main_host().run_function(() => io.lock("ann/"))
+    expect run_command("--save ann/game.txt", input: win).exit_code == 0
+    expect read_file("ann/game.txt") == won_file
+  })
+}
+
 table Line  | typed: Str {
   one_move  | "a"
   six_moves | "a b c c b a"
