@@ -214,6 +214,41 @@ test "another program's lock on the folder doesn't stop a save" with scenarios {
   })
 }
 
+table Ending   | typed: Str {
+  quit         | "quit\n"
+  end_of_input | ""
+}
+
+test "a deleted file is written again when the game ends" with scenarios {
+  ending = each(Ending.all)
+  with_game(() => {
+    write_file("game.txt", won_file)
+    game = start_game("game.txt")
+    scenarios.remove_file("game.txt")
+    expect end_game(game, ending.typed) == 0
+    expect read_file("game.txt") == won_file
+  })
+}
+
+test "a deleted file that can't be written again fails the game, unanswered" with scenarios {
+  ending = each(Ending.all)
+  obstacle = each("a full disk", "no folder", "a folder in its place")
+  with_game(() => {
+    write_file("ann/game.txt", won_file)
+    game = start_game("ann/game.txt")
+    shown = game.stdout()
+    scenarios.remove_file("ann/game.txt")
+    match obstacle {
+      "a full disk" => scenarios.set_disk_fault(:full)
+      "no folder" => main_host().run_function(() => io.remove_tree("ann"))
+      else => main_host().run_function(() => io.make_folders("ann/game.txt"))
+    }
+
+    expect end_game(game, ending.typed) == 1
+    expect game.stdout() == shown and game.stderr().contains("ann/game.txt")
+  })
+}
+
 table Line  | typed: Str {
   one_move  | "a"
   six_moves | "a b c c b a"
@@ -312,11 +347,6 @@ table Neighbor | file: Str? {
   with_stars   | won_file
   just_begun   | new_file
   not_begun    | none
-}
-
-table Ending   | typed: Str {
-  quit         | "quit\n"
-  end_of_input | ""
 }
 
 test "a game keeps to its own save and spares edits, whatever happens around it" (
