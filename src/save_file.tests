@@ -283,7 +283,14 @@ fn edited(text: Str, how: Edit) -> Text {
 }
 
 // What can happen while Ann is playing.
-type Step = enter(Line) | point_at_ann | point_at_bob | swap_folders | edit_file(Edit) | second_game
+type Step =
+  | enter(Line)
+  | point_at_ann
+  | point_at_bob
+  | swap_folders
+  | edit_file(Edit)
+  | delete_file
+  | second_game
 
 // Ann's running game, and what's right for it. Her folder and Bob's can swap names.
 type World {
@@ -313,6 +320,10 @@ fn World.take_step(edit self, step: Step) {
       write_file(@anns_path(), text)
       @anns_file = text
     }
+    :delete_file => {
+      scenarios.remove_file(@anns_path())
+      @anns_file = none
+    }
     :second_game => {
       scenarios.remove_file("{@anns_path()}.lock")
       _ = run_command("--save {@anns_path()}", input: "cliff 2\nrestart\na b a c c a b a\n")
@@ -325,7 +336,7 @@ fn World.enter(edit self, line: Line) {
   before = @model.file()
   shown = "{@game.stdout()}\n{answer(edit @model, line)}\n\n"
   if @model.file() != before {
-    @was_stopped = @anns_file != before
+    @was_stopped = @anns_file is some(text) and text != before
     if @was_stopped {
       return expect_stopped_by_edit(@game, @typed, "{line.typed}\n")
     }
@@ -349,12 +360,7 @@ table Neighbor | file: Str? {
   not_begun    | none
 }
 
-test "a game keeps to its own save and spares edits, whatever happens around it" (
-  way: Way,
-  bob: Neighbor,
-  steps: List<Step>,
-  ending: Ending,
-) with scenarios {
+fn check_game(way: Way, bob: Neighbor, steps: [Step], ending: Ending) {
   with_game(() => {
     write_file("ann/game.txt", new_file)
     main_host().run_function(() => io.make_folders("bob"))
@@ -369,7 +375,36 @@ test "a game keeps to its own save and spares edits, whatever happens around it"
     }
 
     expect end_game(game, ending.typed) == 0
+    if world.anns_file is none { world.anns_file = world.model.file() }
     scenarios.power_loss()
     world.check_files()
   })
+}
+
+test "a game keeps to its own save and spares edits, whatever happens around it" (
+  way: Way,
+  bob: Neighbor,
+  steps: List<Step>,
+  ending: Ending,
+) with scenarios {
+  check_game(way, bob, steps, ending)
+}
+
+// A long game is usually stopped by an edit, so it takes short ones to try the endings well.
+test "a win is kept to the end, whatever two things happen around it" with scenarios {
+  steps: List<Step> = [
+    :enter(:one_move),
+    :enter(:restart),
+    :point_at_bob,
+    :swap_folders,
+    :edit_file(:empty),
+    :delete_file,
+    :second_game,
+  ]
+  check_game(
+    :link_through_folder,
+    :not_begun,
+    [:enter(:six_moves), each(steps), each(steps)],
+    each(Ending.all),
+  )
 }
