@@ -27,6 +27,8 @@
 14. A redone move counts toward my hairs, moves and stars just as a typed one does.
 15. A game writes to no save but the one that it opened. Outside the very instant of a save, it
     never writes over an edit made there since it last read or wrote it.
+16. If a game ends with exit code 0, and nobody else has edited its file, that file holds my climbs
+    and stars as I left them, even after a power cut.
 
 ## Other rules
 - Five cliffs allow just the fewest hairs, and the other five have one to spare.
@@ -55,6 +57,9 @@
 - Without `--save FILE`, no file is touched. With it, a missing or empty file begins a new game and
   is written at once. Any other is only written before an answer that changes something, and a crash
   leaves it whole. A file of only blank lines counts as empty.
+- A file that's deleted during a game hasn't been edited. It's written again at the next change, or
+  else before `quit` is answered or when the input ends. A folder or a pipe in its place makes that
+  save fail.
 - A save file begins with `last-hairs 1` and `cliff N`. Then come each cliff's `best`, `climb` and
   `redo`, if they have moves. Those are read in any order, and a `climb` that wins counts as a later
   win than the `best`. A `climb` or a `redo` with no moves is accepted. Blank lines and extra spaces
@@ -73,8 +78,8 @@
   deleted during a game, a second can start, and whichever saves first has edited the other's file.
   Saves take turns by a lock on the folder, and go ahead without it after waiting two seconds.
 - A game keeps to the file that it opened, even if a link is switched or its folder is moved. If
-  that folder is deleted, saves fail until one is made in the same place. Errors name the file as it
-  was typed.
+  that folder is deleted, the next save fails, unless it's been made again and the path still leads
+  there. Errors name the file as it was typed.
 - A file has been edited if its bytes aren't exactly those that the game last read or wrote, or if a
   link has taken its place. A command that would change it then ends the game with exit code 1 and
   `changed outside this game`, unanswered. Other commands, including `quit`, are answered as usual.

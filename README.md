@@ -43,7 +43,8 @@ whenever no game is running.
 
 Quit before you edit the file. If it's changed during a game, the next command that would be saved
 ends the game with `changed outside this game`, and the file is left as you edited it. An edit in
-the very instant of a save may be missed, and lost.
+the very instant of a save may be missed, and lost. If the file is deleted during a game, it's
+written again at the next change, or when the game ends.
 
 To add a cliff, draw it in src/levels.stet and raise `level_count`. Its helpers are read from the
 drawing, and its allowance is found by solving it. Its budget is tight, or roomy if it may have a

@@ -26,9 +26,19 @@ fn play(path: Path?) {
 
     answer = sitting.answer(typed)
     if edit file is some(opened) { opened.keep(sitting) }
+    if typed is :quit {
+      close(file)
+      return say(answer)
+    }
+
     say(answer)
-    if typed is :quit { return }
   }
+
+  close(file)
+}
+
+fn close(take file: SaveFile?) {
+  if take file is some(opened) { opened.close() }
 }
 
 // Blank lines set each answer apart from what the player types.

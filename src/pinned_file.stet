@@ -27,6 +27,13 @@ pub fn PinnedFile.read(edit self) -> List<u8> {
   @seen
 }
 
+// A folder or a pipe that has taken the file's name doesn't count as the file.
+pub fn PinnedFile.is_missing(edit self) -> Bool {
+  @reopen_if_deleted()
+  found = @folder.stat(@name) else return true
+  found.kind is not :file | :link
+}
+
 // Makes the file outlast a power cut, as far as its disk and its folder's permissions allow.
 pub fn PinnedFile.sync(self) {
   @folder.sync(@name)

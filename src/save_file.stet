@@ -58,7 +58,16 @@ pub fn SaveFile.load(edit self) -> Session {
 // Brings the file up to date, unless it already is.
 pub fn SaveFile.keep(edit self, sitting: Session) {
   text = save.encode(sitting)
-  if text == @kept { return }
+  if text != @kept { @write(text) }
+}
+
+// Writes the file again if it was deleted. One that was edited is left as it is.
+pub fn SaveFile.close(take self) {
+  is_missing = @file.is_missing() catch e { fail @as_typed(e) }
+  if is_missing { @write(@kept) }
+}
+
+fn SaveFile.write(edit self, text: Str) {
   @file.save(text) catch e {
     if e.reason is :changed {
       fail Refused { name: @typed, reason: "changed outside this game" }
