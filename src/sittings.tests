@@ -1125,3 +1125,319 @@ test "redo's words are read as undo's are, and the help lists it" with scenarios
       `)
   })
 }
+
+test "a file that's laid out by hand isn't taken for an outside edit" with scenarios {
+  with_game(() => {
+    write_file(
+      "game.txt",
+      "last-hairs 1\r\n\r\ncliff  3\r\nredo 3 a c e\r\n climb 1 b a c c a b\r\nclimb 3  a b d",
+    )
+    expect_sitting(
+      "--save game.txt",
+      "moves\nredo\nundo\nredo 2\nnext\ncliff 3\nquit\n",
+      `
+        == Cliff 3 of 10: The Dragon King's Steps ==
+        You have one hair more than you need. A true king would leave it unplucked.
+
+            ~~,~~
+             (_)
+             _f_
+             / \
+           @d@ _e_
+           / \ / \
+         @a@ @b@ _c_
+
+        Hairs in hand: 2 of 5   Most out at once: 3   Moves: 3
+        Can place: c   Can recall: a b d
+
+
+        This climb: a b d
+        Best climb: none
+
+
+        You redo 1 move.
+
+            ~~,~~
+             (_)
+             _f_
+             / \
+           @d@ _e_
+           / \ / \
+         _a_ @b@ _c_
+
+        Hairs in hand: 3 of 5   Most out at once: 3   Moves: 4
+        Can place: a c   Can recall: b
+
+
+        You take back 1 move.
+
+            ~~,~~
+             (_)
+             _f_
+             / \
+           @d@ _e_
+           / \ / \
+         @a@ @b@ _c_
+
+        Hairs in hand: 2 of 5   Most out at once: 3   Moves: 3
+        Can place: c   Can recall: a b d
+
+
+        You redo 2 moves.
+
+            ~~,~~
+             (_)
+             _f_
+             / \
+           @d@ _e_
+           / \ / \
+         _a_ @b@ @c@
+
+        Hairs in hand: 2 of 5   Most out at once: 3   Moves: 5
+        Can place: a e   Can recall: b c
+
+
+        == Cliff 4 of 10: The Heavenly Stables ==
+        As in any stable, the one at the bottom does most of the work.
+
+          ~~,~~
+           (_)
+           _f_
+            |
+           _e_
+           / \
+         _d_  |
+          |   |
+         _c_  |
+          |   |
+         _b_  |
+           \ /
+           _a_
+
+        Hairs in hand: 3 of 3   Most out at once: 0   Moves: 0
+        Can place: a   Can recall: none
+
+
+        == Cliff 3 of 10: The Dragon King's Steps ==
+        You have one hair more than you need. A true king would leave it unplucked.
+
+            ~~,~~
+             (_)
+             _f_
+             / \
+           @d@ _e_
+           / \ / \
+         _a_ @b@ @c@
+
+        Hairs in hand: 2 of 5   Most out at once: 3   Moves: 5
+        Can place: a e   Can recall: b c
+
+
+        You somersault onto a cloud, and are gone.
+        `,
+    )
+
+    expect_sitting(
+      "--save game.txt",
+      "moves\nredo 9\ncliffs\n",
+      `
+        == Cliff 3 of 10: The Dragon King's Steps ==
+        You have one hair more than you need. A true king would leave it unplucked.
+
+            ~~,~~
+             (_)
+             _f_
+             / \
+           @d@ _e_
+           / \ / \
+         _a_ @b@ @c@
+
+        Hairs in hand: 2 of 5   Most out at once: 3   Moves: 5
+        Can place: a e   Can recall: b c
+
+
+        This climb: a b d a c
+        Best climb: none
+
+
+        You redo 1 move.
+
+            ~~,~~
+             (_)
+             _f_
+             / \
+           @d@ @e@
+           / \ / \
+         _a_ @b@ @c@
+
+        Hairs in hand: 1 of 5   Most out at once: 4   Moves: 6
+        Can place: a f   Can recall: b c e
+
+
+           1 [***] Flower-Fruit Mountain (3 hairs, 6 moves)
+           2 [   ] The Water Curtain
+        >  3 [   ] The Dragon King's Steps - climbing, 6 moves
+           4 [   ] The Heavenly Stables
+           5 [   ] The Gold-Banded Staff
+           6 [   ] The Buddha's Palm
+           7 [   ] Laozi's Furnace
+           8 [   ] The Flaming Mountain
+           9 [   ] The Cave of Silken Webs
+          10 [   ] The Queen Mother's Orchard
+
+        Stars: 3 of 30
+        `,
+    )
+  })
+}
+
+test "a path through another player's folder leaves that player's save alone" with scenarios {
+  with_game(() => {
+    write_file("ann/game.txt", "\n  \n")
+    write_file("ann/game.txt.lock", "")
+    write_file("bob/game.txt", "last-hairs 1\ncliff 2\nbest 1 a b c c b a\n")
+    expect_sitting(
+      "--save bob/../ann/game.txt",
+      "a\nrestart\na b\nquit\n",
+      `
+        == Cliff 1 of 10: Flower-Fruit Mountain ==
+        Two doubles boost a third. Don't call them back too soon: he has to get down!
+
+          ~~,~~
+           (_)
+           _c_
+           / \
+         _a_ _b_
+
+        Hairs in hand: 3 of 3   Most out at once: 0   Moves: 0
+        Can place: a b   Can recall: none
+
+
+          ~~,~~
+           (_)
+           _c_
+           / \
+         @a@ _b_
+
+        Hairs in hand: 2 of 3   Most out at once: 1   Moves: 1
+        Can place: b   Can recall: a
+
+
+        == Cliff 1 of 10: Flower-Fruit Mountain ==
+        Two doubles boost a third. Don't call them back too soon: he has to get down!
+
+          ~~,~~
+           (_)
+           _c_
+           / \
+         _a_ _b_
+
+        Hairs in hand: 3 of 3   Most out at once: 0   Moves: 0
+        Can place: a b   Can recall: none
+
+
+          ~~,~~
+           (_)
+           _c_
+           / \
+         @a@ @b@
+
+        Hairs in hand: 1 of 3   Most out at once: 2   Moves: 2
+        Can place: c   Can recall: a b
+
+
+        You somersault onto a cloud, and are gone.
+        `,
+    )
+
+    expect read_file("ann/game.txt") == "last-hairs 1\ncliff 1\nclimb 1 a b\n"
+    expect read_file("bob/game.txt") == "last-hairs 1\ncliff 2\nbest 1 a b c c b a\n"
+    expect_sitting(
+      "--save bob/game.txt",
+      "cliffs\n",
+      `
+        == Cliff 2 of 10: The Water Curtain ==
+        Three ledges, two hairs. Luckily, a double stays put when his helper leaves.
+
+            ~~,~~
+             (_)
+             _c_
+             /
+           _b_
+           /
+         _a_
+
+        Hairs in hand: 2 of 2   Most out at once: 0   Moves: 0
+        Can place: a   Can recall: none
+
+
+           1 [***] Flower-Fruit Mountain (3 hairs, 6 moves)
+        >  2 [   ] The Water Curtain
+           3 [   ] The Dragon King's Steps
+           4 [   ] The Heavenly Stables
+           5 [   ] The Gold-Banded Staff
+           6 [   ] The Buddha's Palm
+           7 [   ] Laozi's Furnace
+           8 [   ] The Flaming Mountain
+           9 [   ] The Cave of Silken Webs
+          10 [   ] The Queen Mother's Orchard
+
+        Stars: 3 of 30
+        `,
+    )
+
+    expect_sitting(
+      "--save ann/game.txt",
+      "moves\nc c b a\ncliffs\n",
+      `
+        == Cliff 1 of 10: Flower-Fruit Mountain ==
+        Two doubles boost a third. Don't call them back too soon: he has to get down!
+
+          ~~,~~
+           (_)
+           _c_
+           / \
+         @a@ @b@
+
+        Hairs in hand: 1 of 3   Most out at once: 2   Moves: 2
+        Can place: c   Can recall: a b
+
+
+        This climb: a b
+        Best climb: none
+
+
+        Every hair is back in place, and the peach is delicious.
+
+          [*] Peach: picked
+          [*] Hairs: 3, the fewest possible
+          [*] Moves: 6, the fewest possible with 3 hairs
+
+        [***] Heaven names you Great Sage, Equal of Heaven.
+
+        This cliff is done. Type "next" to go on, or "restart" to climb it again.
+
+
+        >  1 [***] Flower-Fruit Mountain (3 hairs, 6 moves)
+           2 [   ] The Water Curtain
+           3 [   ] The Dragon King's Steps
+           4 [   ] The Heavenly Stables
+           5 [   ] The Gold-Banded Staff
+           6 [   ] The Buddha's Palm
+           7 [   ] Laozi's Furnace
+           8 [   ] The Flaming Mountain
+           9 [   ] The Cave of Silken Webs
+          10 [   ] The Queen Mother's Orchard
+
+        Stars: 3 of 30
+        `,
+    )
+  })
+}
+
+test "a save in a missing folder is named in the error" with scenarios {
+  with_game(() => {
+    run = run_command("--save nowhere/game.txt", input: "a\nquit\n")
+    expect run.exit_code == 1 and run.stdout == "" and run.stderr.contains("nowhere/game.txt")
+  })
+}
