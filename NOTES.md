@@ -1,9 +1,7 @@
 # Notes
 
 ## Open questions
-- Is a `redo` line the right way to save undone moves? The ticket for `redo` doesn't mention the
-  file, but rule 10 needs them there. The heading is still `last-hairs 1`, so older files open, but
-  an older copy of the game refuses a file with such a line until that line is deleted.
+None.
 
 ## Rules that always hold
 1. My hairs in hand plus my doubles on ledges always equal the number that I started with.
@@ -65,7 +63,8 @@
   win than the `best`. A `climb` or a `redo` with no moves is accepted. Blank lines and extra spaces
   are ignored, but capital letters aren't understood.
 - A `redo` line has the undone moves in the order that they'd be redone, carrying on from that
-  cliff's `climb`, if it has one. They earn no star until they're redone.
+  cliff's `climb`, if it has one. They earn no star until they're redone. An older copy of the game
+  refuses a file with such a line, though the heading is the same.
 - A file is refused, and left alone, if a line isn't of those forms, names no real cliff, repeats a
   `best`, a `climb` or a `redo`, has a move that the game wouldn't play, or has a `best` that
   doesn't win. The error gives the file, the first bad line and the reason. If the `cliff N` line is

@@ -39,7 +39,7 @@ to a friend:
 Its moves are played again when it's read, and a file with a bad line is refused and left alone.
 A `redo` line carries on from its cliff's `climb`, so mend or delete it if you edit that climb.
 One game can have a file at a time. That's what FILE.lock beside it is for, and you can delete that
-whenever no game is running.
+whenever no game is running. A game keeps to the file that it opened, even if you switch a link.
 
 Quit before you edit the file. If it's changed during a game, the next command that would be saved
 ends the game with `changed outside this game`, and the file is left as you edited it. An edit in
@@ -114,6 +114,9 @@ proofs also don't rule out a crash, or a search that never ends.
 - That a file's lines are read as the moves that they list, which files are refused, and why.
 - That a change is saved before it's answered, that a kill, a power cut or a failing disk leaves the
   file whole, that a second game is kept out, and that no file is touched without `--save`.
+- That a game keeps to the file that it opened, spares an outside edit or a second game's save, and
+  writes a deleted file again, and that what it leaves outlasts a power cut. Generated play is mixed
+  with switched links, moved folders, edits and deletions (src/save_file.tests).
 - Understanding a typed line, and main's loop, which passes it on and prints the answer.
 - That each drawing gives the helpers that a person sees in it, and that one with a loose line or a
   stray mark is rejected.
