@@ -1,10 +1,9 @@
+import ./helpers { after, ladder }
 import ./puzzle { Budget, Puzzle }
 
 test "a hint leaves the spare hair alone, unless it has been used already" {
-  var game = Game(Puzzle.solve(Cliff { helpers: [[], [0], [1]] }, :roomy))
-  expect best_finish(game) == [0, 1, 0, 2, 2, 0, 1, 0]
-  for ledge in 0..3 { game.play(ledge) }
-  expect best_finish(game) == [2, 1, 0]
+  expect best_finish(ladder(:roomy)) == [0, 1, 0, 2, 2, 0, 1, 0]
+  expect best_finish(after(ladder(:roomy), [0, 1, 2])) == [2, 1, 0]
 }
 
 // Each bit of `links` says whether one of six ledges helps one of those above it.

@@ -4,8 +4,7 @@ import server/scenarios {
   CommandResult, becomes_true, check_all_or_nothing, main_host, read_file, run_command,
   set_disk_fault, start_command, write_file,
 }
-
-fn with_game(scene: fn()) { scenarios.run(main, autostart: false, scene) }
+import ./helpers { new_file, with_game }
 
 test "a whole climb is rated, and quit ends the game" with scenarios {
   with_game(() => {
@@ -73,8 +72,6 @@ test "a stray argument is refused" with scenarios {
 }
 
 fn run_saved(input: Str) -> CommandResult { run_command("--save game.txt", input: input) }
-
-const new_file = "last-hairs 1\ncliff 1\n"
 
 test "without --save, no file is touched" with scenarios {
   with_game(() => {

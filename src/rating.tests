@@ -1,40 +1,32 @@
-import ./cliff { Cliff }
-import ./puzzle { Puzzle }
-
-// Rates a climb of a ladder of three rungs, which takes 8 moves with 2 hairs, or 6 moves with 3.
-fn rate_ladder(moves: [Ledge]) -> Rating? {
-  var game = Game(Puzzle.solve(Cliff { helpers: [[], [0], [1]] }, :roomy))
-  for ledge in moves { game.play(ledge) }
-  rate(game)
-}
+import ./helpers { after, ladder }
 
 test "a climb isn't rated before the cleanup is done" {
-  expect rate_ladder([0, 1, 2, 2, 1]) is none
+  expect rate(after(ladder(:roomy), [0, 1, 2, 2, 1])) is none
 }
 
 test "moves are judged against the best climb with as many hairs" {
-  expect rate_ladder([0, 1, 2, 2, 1, 0])
+  expect rate(after(ladder(:roomy), [0, 1, 2, 2, 1, 0]))
     == Rating { hairs: 3, fewest_hairs: 2, moves: 6, fewest_moves: 6 }
-  expect rate_ladder([0, 1, 0, 2, 2, 0, 1, 0])
+  expect rate(after(ladder(:roomy), [0, 1, 0, 2, 2, 0, 1, 0]))
     == Rating { hairs: 2, fewest_hairs: 2, moves: 8, fewest_moves: 8 }
 }
 
 test "a climb that misses a star is told the best that can be done" {
-  expect rate_ladder([0, 0, 0, 0, 0, 1, 2, 2, 1, 0])
+  expect rate(after(ladder(:roomy), [0, 0, 0, 0, 0, 1, 2, 2, 1, 0]))
     == Rating { hairs: 3, fewest_hairs: 2, moves: 10, fewest_moves: 6 }
-  expect rate_ladder([0, 0, 0, 0, 0, 1, 0, 2, 2, 0, 1, 0])
+  expect rate(after(ladder(:roomy), [0, 0, 0, 0, 0, 1, 0, 2, 2, 0, 1, 0]))
     == Rating { hairs: 2, fewest_hairs: 2, moves: 12, fewest_moves: 8 }
 }
 
 test "a hair that's only used in the cleanup still counts" {
-  expect rate_ladder([0, 1, 0, 2, 0, 2, 1, 0])?.hairs == 3
+  expect rate(after(ladder(:roomy), [0, 1, 0, 2, 0, 2, 1, 0]))?.hairs == 3
 }
 
 test "there's a star each for the peach, the hairs and the moves" {
-  expect rate_ladder([0, 0, 0, 1, 2, 2, 1, 0])?.stars() == 1
-  expect rate_ladder([0, 1, 2, 2, 1, 0])?.stars() == 2
-  expect rate_ladder([0, 0, 0, 1, 0, 2, 2, 0, 1, 0])?.stars() == 2
-  expect rate_ladder([0, 1, 0, 2, 2, 0, 1, 0])?.stars() == 3
+  expect rate(after(ladder(:roomy), [0, 0, 0, 1, 2, 2, 1, 0]))?.stars() == 1
+  expect rate(after(ladder(:roomy), [0, 1, 2, 2, 1, 0]))?.stars() == 2
+  expect rate(after(ladder(:roomy), [0, 0, 0, 1, 0, 2, 2, 0, 1, 0]))?.stars() == 2
+  expect rate(after(ladder(:roomy), [0, 1, 0, 2, 2, 0, 1, 0]))?.stars() == 3
 }
 
 test "ratings are ordered by stars, then by hairs, and then by moves" {

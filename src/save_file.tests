@@ -4,12 +4,9 @@ import server/scenarios {
   HostProcess, becomes_true, check_all_or_nothing, main_host, read_file, run_command, start_command,
   write_file,
 }
-import ./main
+import ./helpers { new_file, with_game }
 import ./model { Model }
 
-fn with_game(scene: fn()) { scenarios.run(main.main, autostart: false, scene) }
-
-const new_file = "last-hairs 1\ncliff 1\n"
 const won_file = "{new_file}best 1 a b c c b a\nclimb 1 a b c c b a\n"
 const win = "a b c c b a\n"
 

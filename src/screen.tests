@@ -1,15 +1,11 @@
 import ./cliff { Cliff }
+import ./helpers { after }
 import ./levels { diagram_of }
 import ./puzzle { Puzzle }
-
-fn game_after(number: LevelNumber, moves: [Ledge]) -> Game {
-  var game = Game(Puzzle.solve(diagram_of(number).cliff, level(number).budget))
-  for ledge in moves { game.play(ledge) }
-  game
-}
+import ./session { new_game }
 
 test "the board shows the doubles, the hairs and the legal moves" {
-  expect board(diagram_of(3), game_after(3, [0, 1, 3, 0])) == `
+  expect board(diagram_of(3), after(new_game(3), [0, 1, 3, 0])) == `
         ~~,~~
          (_)
          _f_
@@ -24,9 +20,9 @@ test "the board shows the doubles, the hairs and the legal moves" {
 }
 
 test "a refusal names just the helpers that are missing" {
-  expect refused(game_after(6, []), 9, :missing_helpers)
+  expect refused(new_game(6), 9, :missing_helpers)
     == "You can't place a double on j: he needs help from g, h and i to get up."
-  expect refused(game_after(1, [0, 1, 2, 0]), 2, :missing_helpers)
+  expect refused(after(new_game(1), [0, 1, 2, 0]), 2, :missing_helpers)
     == "You can't recall the double on c: he needs help from a to get down."
 }
 
@@ -52,8 +48,8 @@ test "a climb with one hair is rated in the singular" {
   text = verdict(Rating { hairs: 1, fewest_hairs: 1, moves: each(2, 4), fewest_moves: 2 })
   expect text.contains(" with 1 hair\n")
 
-  var game = Game(Puzzle.solve(Cliff { helpers: [[]] }, :tight)), best = Map<LevelNumber, Win>()
-  for ledge in [0, 0] { game.play(ledge) }
+  game = after(Game(Puzzle.solve(Cliff { helpers: [[]] }, :tight)), [0, 0])
+  var best = Map<LevelNumber, Win>()
   best[1] = Win.of(game) else panic("up and down wins on a cliff of one ledge")
   expect scoreboard(best, Map(), 1).contains("(1 hair, 2 moves)")
 }

@@ -1,6 +1,6 @@
 // Whole sittings, letter for letter, as the owner wrote them out.
 import server/scenarios { CommandResult, read_file, run_command, write_file }
-import ./main
+import ./helpers { with_game }
 
 const opening = `
   THE MONKEY KING'S LAST HAIRS
@@ -26,8 +26,6 @@ const opening = `
 
   To keep your climbs and stars, start the game with --save FILE.
   `
-
-fn with_game(scene: fn()) { scenarios.run(main.main, autostart: false, scene) }
 
 fn expect_sitting(arguments: Str, input: Str, shown: Str) {
   expect run_command(arguments, input: input)
