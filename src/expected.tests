@@ -57,6 +57,7 @@ table story(cliff: Int) -> Str? {
   3    => "You have one hair more than you need. A true king would leave it unplucked."
   4    => "As in any stable, the one at the bottom does most of the work."
   5    => `"Grow!" you shouted, and it grew. One notch more, and three hairs wouldn't do.`
+  6    => "Three pillars at the end of the world. They look oddly like fingers."
   10   => "This peach took nine thousand years to ripen. It can wait while you plan."
   else => none
 }
@@ -120,8 +121,44 @@ fn empty_picture(cliff: Int) -> Str {
         |
        _a_
       `
+    6 => `
+          ~~,~~
+           (_)
+           _j_
+           /|\
+          / | \
+         /  |  \
+       _g_ _h_ _i_
+        |   |   |
+       _d_ _e_ _f_
+        |   |   |
+       _a_ _b_ _c_
+      `
+    10 => `
+          ~~,~~
+           (_)
+           _m_
+             \
+             _l_
+             / \
+           _j_ _k_
+           /   / \
+         _g_ _h_ _i_
+         / \ /   / \
+       _c_ _d_ _e_ _f_
+            |    \
+           _a_   _b_
+      `
     else => panic("this cliff's picture isn't written out")
   }
+}
+
+pub fn picture(cliff: Int, doubles: Str, is_picked: Bool) -> Text {
+  var rows = empty_picture(cliff).lines()
+  if is_picked { rows[1] = "" }
+  var drawn = rows.join("\n")
+  for ledge in doubles.words() { drawn = drawn.replace("_{ledge}_", "@{ledge}@") }
+  drawn
 }
 
 // Each board that the sittings show, by its cliff and the climb that leads to it.
@@ -139,6 +176,7 @@ const boards = `
   2     | a b a         | b       | 1 of 2        | 2        |        | a c       | none
   2     | a b a c       | b c     | 0 of 2        | 2        | picked | none      | c
   2     | a b a c c     | b       | 1 of 2        | 2        | picked | a c       | none
+  2     | a b a c c a b | a       | 1 of 2        | 2        | picked | b         | a
   3     |               |         | 5 of 5        | 0        |        | a b c     | none
   3     | a b d         | a b d   | 2 of 5        | 3        |        | c         | a b d
   3     | a b d a       | b d     | 3 of 5        | 3        |        | a c       | b
@@ -146,6 +184,8 @@ const boards = `
   3     | a b d a c e   | b c d e | 1 of 5        | 4        |        | a f       | b c e
   4     |               |         | 3 of 3        | 0        |        | a         | none
   5     |               |         | 3 of 3        | 0        |        | a         | none
+  6     |               |         | 6 of 6        | 0        |        | a b c     | none
+  10    |               |         | 5 of 5        | 0        |        | a b c f   | none
   `
 
 fn board_row(cliff: Int, climb: Str) -> List<Str> {
@@ -160,14 +200,10 @@ fn board_row(cliff: Int, climb: Str) -> List<Str> {
 pub fn board(cliff: Int, climb: Str = "") -> Text {
   [_, _, doubles, in_hand, most_out, peach, places, recalls] =
     board_row(cliff, climb) else panic("a board has eight cells")
-  var rows = empty_picture(cliff).lines()
-  if peach == "picked" { rows[1] = "" }
-  var picture = rows.join("\n")
-  for ledge in doubles.words() { picture = picture.replace("_{ledge}_", "@{ledge}@") }
   moves = climb.words().count()
   peach_note = if peach == "picked" { "   Peach: picked" } else { "" }
   """
-    {picture}
+    {picture(cliff, doubles, is_picked: peach == "picked")}
 
     Hairs in hand: {in_hand}   Most out at once: {most_out}   Moves: {moves}{peach_note}
     Can place: {places}   Can recall: {recalls}
@@ -184,18 +220,27 @@ pub fn heading(cliff: Int) -> Text {
 
 pub fn look(cliff: Int, climb: Str = "") -> Text { above(heading(cliff), board(cliff, climb)) }
 
-pub fn three_stars(hairs: Int, moves: Int, onward: Str = cliff_done) -> Text {
+pub fn verdict(hairs_line: Str, moves_line: Str, rank_line: Str, onward: Str = cliff_done) -> Text {
   """
     Every hair is back in place, and the peach is delicious.
 
       [*] Peach: picked
-      [*] Hairs: {hairs}, the fewest possible
-      [*] Moves: {moves}, the fewest possible with {hairs} hairs
+      {hairs_line}
+      {moves_line}
 
-    [***] Heaven names you Great Sage, Equal of Heaven.
+    {rank_line}
 
     {onward}
     """
+}
+
+pub fn three_stars(hairs: Int, moves: Int, onward: Str = cliff_done) -> Text {
+  verdict(
+    "[*] Hairs: {hairs}, the fewest possible",
+    "[*] Moves: {moves}, the fewest possible with {hairs} hairs",
+    "[***] Heaven names you Great Sage, Equal of Heaven.",
+    onward,
+  )
 }
 
 pub fn climbs(current: Str, best: Str) -> Text { "This climb: {current}\nBest climb: {best}" }

@@ -2,23 +2,24 @@
 // for letter, with text that's written out here or in src/expected.tests.
 import server/scenarios { CommandResult, read_file, run_command, write_file }
 import ./expected {
-  above, board, cliff_list, climbs, farewell, heading, help, last_cliff_done, look, not_understood,
-  nothing_to_redo, peach_picked, three_stars, title,
+  above, board, cliff_done, cliff_list, climbs, farewell, heading, help, last_cliff_done, look,
+  not_understood, nothing_to_redo, peach_picked, picture, three_stars, title, verdict,
 }
 import ./helpers { with_game }
 
 // A line that's typed, and its answer.
 type Exchange = (Str, Text)
 
-// `opening` is what's shown after the title and the help, before anything is typed.
-fn expect_sitting(arguments: Str, opening: Str, exchanges: [Exchange]) {
+// `opening` is what's shown after the title and the help, before anything is typed. `unanswered` is
+// any input that follows the last exchange.
+fn expect_sitting(arguments: Str, opening: Str, exchanges: [Exchange], unanswered: Str = "") {
   var input = "", stdout = "\n{title}\n\n{help}\n\n{opening}\n\n"
   for (typed, answer) in exchanges {
     input.add("{typed}\n")
     stdout.add("\n{answer}\n\n")
   }
 
-  expect run_command(arguments, input: input) == CommandResult { stdout }
+  expect run_command(arguments, input: input + unanswered) == CommandResult { stdout }
 }
 
 // Playing and choosing cliffs
@@ -52,6 +53,84 @@ test "each cliff keeps its climb until it's restarted" with scenarios {
     ),
     ("quit", farewell),
   ]))
+}
+
+test "hints lead past refusals to a win, and then there are no more" with scenarios {
+  no_hair = "You can't place a double on c: you have no hair left.\nNot played: c a"
+  no_helper = "You can't recall the double on b: he needs help from a to get down."
+  with_game(() => expect_sitting("", look(1), [
+    ("cliff 2", look(2)),
+    ("hint", "Guanyin whispers: place a double on a. Her way home takes 8 moves."),
+    ("a b c a", above(no_hair, board(2, "a b"))),
+    ("hint", "Guanyin whispers: recall the double on a. Her way home takes 6 moves."),
+    ("a c", above(peach_picked, board(2, "a b a c"))),
+    ("b", above(no_helper, board(2, "a b a c"))),
+    ("c a b", board(2, "a b a c c a b")),
+    ("hint", "Guanyin whispers: recall the double on a. Her way home takes 1 move."),
+    ("a", three_stars(hairs: 2, moves: 8)),
+    ("hint", cliff_done),
+    ("b", cliff_done),
+  ]))
+}
+
+test "each lesser rating has its title, and the climb with fewer hairs is the best" with scenarios {
+  wasteful = "a b c d e a a a f f a a a e d c b a"
+  wasteful_verdict = verdict(
+    "[ ] Hairs: 5, but it can be done with 4",
+    "[ ] Moves: 18, but it can be done in 14 with 5 hairs",
+    "[*  ] Heaven names you Keeper of the Horses.",
+  )
+
+  quick = "a b d a c e f f e c a d b a"
+  quick_verdict = verdict(
+    "[ ] Hairs: 5, but it can be done with 4",
+    "[*] Moves: 14, the fewest possible with 5 hairs",
+    "[** ] Heaven names you Rider of the Somersault Cloud.",
+  )
+
+  lean = "a a a b d a c e c f f c e c a d b a"
+  lean_verdict = verdict(
+    "[*] Hairs: 4, the fewest possible",
+    "[ ] Moves: 18, but it can be done in 16 with 4 hairs",
+    "[** ] Heaven names you Handsome Monkey King.",
+  )
+
+  with_game(() => expect_sitting("", look(1), [
+    ("cliff 3", look(3)),
+    (wasteful, wasteful_verdict),
+    ("restart", look(3)),
+    (quick, quick_verdict),
+    ("restart", look(3)),
+    (lean, lean_verdict),
+    ("restart", look(3)),
+    (quick, quick_verdict),
+    ("moves", climbs(quick, best: lean)),
+    ("cliffs", cliff_list(stars: 2, [">  3 [** ] The Dragon King's Steps (4 hairs, 18 moves)"])),
+  ]))
+}
+
+test "commands have other spellings, and nothing is answered after exit" with scenarios {
+  no_helpers = "You can't place a double on j: he needs help from g, h and i to get up."
+  with_game(
+    () => expect_sitting(
+      "",
+      look(1),
+      [
+        ("  A  B ", board(1, "a b")),
+        ("", look(1, "a b")),
+        ("?", help),
+        ("cliff", cliff_list(stars: 0, [">  1 [   ] Flower-Fruit Mountain - climbing, 2 moves"])),
+        ("cliff 0", "The cliffs are 1 to 10."),
+        ("cliff 11", "The cliffs are 1 to 10."),
+        ("Cliff 6", look(6)),
+        ("j", above(no_helpers, board(6))),
+        ("cliff 10", look(10)),
+        ("next", "This is the last cliff."),
+        ("exit", farewell),
+      ],
+      unanswered: "a\n",
+    )
+  )
 }
 
 // Undo and redo
@@ -225,6 +304,40 @@ test "a file that was written by hand gives the stars that its moves earn" with 
   })
 }
 
+test "a win that's first reached by redo earns its stars then" with scenarios {
+  by_hand =
+    "last-hairs 1\ncliff 10\nredo 10 e b f\nredo 1 a b c c b a\nclimb 10 {most_of_cliff_10}\n"
+  opening = """
+    {heading(10)}
+
+    {picture(10, doubles: "b e f", is_picked: true)}
+
+    Hairs in hand: 2 of 5   Most out at once: 4   Moves: 73   Peach: picked
+    Can place: a c i   Can recall: b e f
+    """
+  last_win = three_stars(hairs: 4, moves: 76, onward: last_cliff_done)
+  with_game(() => {
+    write_file("game.txt", by_hand)
+    expect_sitting("--save game.txt", opening, [
+      (
+        "cliffs",
+        cliff_list(stars: 0, ["> 10 [   ] The Queen Mother's Orchard - climbing, 73 moves"]),
+      ),
+      ("redo 99", above("You redo 3 moves.", last_win)),
+      ("cliff 1", look(1)),
+      ("moves", climbs("none", best: "none")),
+      ("redo 6", above("You redo 6 moves.", three_stars(hairs: 3, moves: 6))),
+      (
+        "cliffs",
+        cliff_list(stars: 6, [
+          ">  1 [***] Flower-Fruit Mountain (3 hairs, 6 moves)",
+          "  10 [***] The Queen Mother's Orchard (4 hairs, 76 moves)",
+        ]),
+      ),
+    ])
+  })
+}
+
 test "a file that's laid out by hand isn't taken for an outside edit" with scenarios {
   by_hand = "last-hairs 1\r\n\r\ncliff  3\r\nredo 3 a c e\r\n climb 1 b a c c a b\r\nclimb 3  a b d"
   with_game(() => {
@@ -288,20 +401,50 @@ test "a path through another player's folder leaves that player's save alone" wi
 
 // Saves that are refused
 
+fn expect_refused(contents: Str, complaint: Str) {
+  write_file("game.txt", contents)
+  expect run_command("--save game.txt", input: "cliffs\n")
+    == CommandResult { exit_code: 1, stderr: "last-hairs: game.txt: {complaint}\n" }
+  expect read_file("game.txt") == contents
+}
+
 test "a bad file is refused at its first bad line" with scenarios {
-  (contents, line) = each(
-    ("last-hairs 1\ncliff 1\n\nclimb 1 a b c a c\n", "line 4"),
-    ("last-hairs 1\ncliff 2\nbest 1 a b c c b a\nbest 3 a b d\nclimb 11 a\n", "line 4"),
-    ("last-hairs 1\ncliff 2\nbest 2 a b c c b a\n", "line 3"),
-    ("peaches\nplums\n", "line 1"),
+  (contents, complaint) = each(
+    (
+      "last-hairs 1\ncliff 1\n\nclimb 1 a b c a c\n",
+      "line 4: move 5 is refused. You can't recall the double on c: he needs help from a to get down.",
+    ),
+    (
+      "last-hairs 1\ncliff 2\nbest 1 a b c c b a\nbest 3 a b d\nclimb 11 a\n",
+      "line 4: this best doesn't win",
+    ),
+    (
+      "last-hairs 1\ncliff 2\nbest 2 a b c c b a\n",
+      "line 3: move 3 is refused. You can't place a double on c: you have no hair left.",
+    ),
+    ("peaches\nplums\n", `line 1: expected "last-hairs 1"`),
   )
 
-  with_game(() => {
-    write_file("game.txt", contents)
-    run = run_command("--save game.txt", input: "cliffs\n")
-    expect run.exit_code == 1 and run.stdout == "" and run.stderr.contains("game.txt: {line}:")
-    expect read_file("game.txt") == contents
-  })
+  with_game(() => expect_refused(contents, complaint))
+}
+
+test "a redo line is judged by a climb that comes after it, unless that's bad" with scenarios {
+  (contents, complaint) = each(
+    (
+      "last-hairs 1\ncliff 1\nredo 1 c\nplums\nclimb 1 a\n",
+      "line 3: move 1 is refused. You can't place a double on c: he needs help from b to get up.",
+    ),
+    (
+      "last-hairs 1\ncliff 1\nredo 1 c\nclimb 1 a z\n",
+      "line 4: move 2 is refused. You can't place a double on z: the ledges here are a to c.",
+    ),
+    (
+      "last-hairs 1\ncliff 1\nredo 1 c\nclimb 1 a b\nclimb 1 a b\n",
+      "line 5: cliff 1 already has a climb",
+    ),
+  )
+
+  with_game(() => expect_refused(contents, complaint))
 }
 
 test "a save in a missing folder is named in the error" with scenarios {
