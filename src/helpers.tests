@@ -1,5 +1,5 @@
 // What the other test files share.
-import server/scenarios
+import server/scenarios { run_command }
 import ./cliff { Cliff, Ledge }
 import ./game { Game }
 import ./main
@@ -19,4 +19,4 @@ pub fn after(take game: Game, moves: [Ledge]) -> Game {
 // Sets up a simulated machine, where the scene can run the real main.
 pub fn with_game(scene: fn()) { scenarios.run(main.main, autostart: false, scene) }
 
-pub const new_file = "last-hairs 1\ncliff 1\n"
+pub fn output_for(input: Str) -> Text { run_command("", input: input).stdout }

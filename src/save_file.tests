@@ -1,109 +1,58 @@
-// What becomes of a save when links, files and disks change around the real main.
-import sim
-import server/scenarios {
-  HostProcess, becomes_true, check_all_or_nothing, main_host, read_file, run_command, start_command,
-  write_file,
-}
-import ./helpers { new_file, with_game }
-import ./model { Model }
+// How the real main opens, reads and writes a save when nothing else is in its way.
+import server/scenarios { CommandResult, main_host, read_file, run_command, write_file }
+import ./helpers { output_for, with_game }
+import ./save_helpers { new_file, run_saved, win, won_file }
 
-const won_file = "{new_file}best 1 a b c c b a\nclimb 1 a b c c b a\n"
-const win = "a b c c b a\n"
-
-// Makes a symbolic link that outlasts a power cut, in place of whatever had that name.
-fn link(at: Path, target: Str) {
-  main_host().run_function(() => {
-    io.remove(at)
-    file_details.make_symlink(system.any_path(target), at)
-    io.sync_parent(at)
+test "a missing or empty file begins a new game, and is written at once" with scenarios {
+  is_missing = each(true, false)
+  with_game(() => {
+    if not is_missing { write_file("game.txt", "") }
+    expect run_saved("") == CommandResult { stdout: output_for("") }
+    expect read_file("game.txt") == new_file
   })
 }
 
-// The ways to name ann/game.txt, once the links point at Ann.
-table Way             | typed: Str {
-  direct              | "ann/game.txt"
-  link_beside         | "ann/link.txt"
-  link_elsewhere      | "game.txt"
-  chain_of_links      | "chain.txt"
-  linked_folder       | "player/game.txt"
-  link_through_folder | "through.txt"
-}
-
-fn point_links_at(player: Str) {
-  link("ann/link.txt", "../{player}/game.txt")
-  link("game.txt", "{player}/game.txt")
-  link("chain.txt", "game.txt")
-  link("player", player)
-  link("through.txt", "player/game.txt")
-}
-
-test "stars that were shown through a link to another folder outlast a power cut" with scenarios {
+test "undone moves can be redone in a later sitting, as if the player had stayed" with scenarios {
   with_game(() => {
-    write_file("saves/real.txt", new_file)
-    link("game.txt", "saves/real.txt")
-    check_all_or_nothing("--save game.txt", input: win)
+    first = "a b c c b a\nundo 4\nnext\na b\nundo 2\n"
+    later = "redo\ncliff 1\nredo 9\nredo\nnext\nredo 9\n"
+    stayed = output_for(first + later).trim_prefix(output_for(first))
+    expect stayed.contains("You redo 4 moves.")
+    expect run_saved("{first}quit\n").exit_code == 0
+    expect run_saved(later).stdout.ends_with(stayed)
   })
 }
 
-test "a save is whole and lasts, however it's named and interrupted" with scenarios {
-  way = each(Way.all)
+test "a file is left as it was written until something changes" with scenarios {
   with_game(() => {
-    write_file("ann/game.txt", new_file)
-    point_links_at("ann")
-    check_all_or_nothing("--save {way.typed}", input: win)
+    by_hand = "last-hairs 1\n\ncliff  2\nclimb 1 a b c c b a\n"
+    write_file("game.txt", by_hand)
+    expect run_saved("look\nmoves\nhint\nc\nundo\nredo\nrestart\ncliff 2\ncliffs\nquit\n").exit_code
+      == 0
+    expect read_file("game.txt") == by_hand
+    expect run_saved("cliff 1\nrestart\n").exit_code == 0
+    expect read_file("game.txt") == "{new_file}best 1 a b c c b a\n"
   })
 }
 
-test "a game that was opened outlasts a power cut, even if it was only just copied" with scenarios {
-  way = each(Way.all)
-  losses = each(0..10)
+test "a refused file is named with its line and the reason, and is left alone" with scenarios {
   with_game(() => {
-    write_file("ann/game.txt", new_file)
-    point_links_at("ann")
-    main_host().run_function(() => io.save("ann/game.txt", won_file, durable: false))
-    expect run_command("--save {way.typed}", input: "quit\n").exit_code == 0
-    main_host().edit_disk(disk => disk.restart(losses))
-    expect read_file("ann/game.txt") == won_file
+    damaged = concat(["{new_file}\nclimb 1 a ", [0xff]])
+    write_file("game.txt", damaged)
+    reason = `expected "best", "climb" or "redo", a cliff's number, and ledge letters`
+    expect run_saved("a\n")
+      == CommandResult { exit_code: 1, stderr: "last-hairs: game.txt: line 4: {reason}\n" }
+    expect scenarios.read_file_bytes("game.txt") == damaged
   })
 }
 
-// Starts a game, and waits for its opening screen.
-fn start_game(typed: Str) -> HostProcess {
-  game = start_command("--save {typed}")
-  expect becomes_true(1s, () => game.stdout().contains("== Cliff"))
-  game
-}
-
-// Types the last of a game's input, and returns its exit code.
-fn end_game(game: HostProcess, input: Str) -> Int? {
-  game.type_text(input)
-  game.close_input()
-  game.wait_for_exit(1s)
-}
-
-test "switching a link during a game leaves the other player's save alone" with scenarios {
-  typed = each("game.txt", "player/game.txt")
+test "a file that can't be read or made ends the game before it opens" with scenarios {
+  name = each("folder", "nowhere/game.txt")
   with_game(() => {
-    write_file("ann/game.txt", new_file)
-    write_file("bob/game.txt", won_file)
-    point_links_at("ann")
-    game = start_game(typed)
-    point_links_at("bob")
-    expect end_game(game, "a\n") == 0
-    expect read_file("bob/game.txt") == won_file
-    expect read_file("ann/game.txt") == "{new_file}climb 1 a\n"
-  })
-}
-
-test "an error names the file as it was typed" with scenarios {
-  way = each(Way.all)
-  with_game(() => {
-    write_file("ann/game.txt", new_file)
-    point_links_at("ann")
-    scenarios.set_disk_fault(:full)
-    run = run_command("--save {way.typed}", input: "a\n")
-    expect run.exit_code == 1
-    expect run.stderr == "last-hairs: \"{way.typed}\": the disk is full\n"
+    write_file("folder/other.txt", "")
+    run = run_command("--save {name}", input: "a\n")
+    expect run.exit_code == 1 and run.stdout == "" and run.stderr.contains(name)
+    expect read_file("nowhere/game.txt") is none
   })
 }
 
@@ -114,294 +63,4 @@ test "a save works in a folder that can be written but not listed" with scenario
     expect run_command("--save ann/game.txt", input: win).exit_code == 0
     expect read_file("ann/game.txt") == won_file
   })
-}
-
-test "a link that's switched from a deleted folder isn't followed" with scenarios {
-  with_game(() => {
-    write_file("ann/game.txt", new_file)
-    write_file("bob/notes.txt", "")
-    link("player", "ann")
-    game = start_game("player/game.txt")
-    main_host().run_function(() => io.remove_tree("ann"))
-    link("player", "bob")
-    expect end_game(game, "a\n") == 1
-    expect read_file("bob/game.txt") is none
-  })
-}
-
-test "a folder that's deleted and made again gets the next save" with scenarios {
-  with_game(() => {
-    write_file("ann/game.txt", new_file)
-    game = start_game("ann/game.txt")
-    main_host().run_function(() => {
-      io.remove_tree("ann")
-      io.make_folders("ann")
-    })
-
-    expect end_game(game, win) == 0
-    expect read_file("ann/game.txt") == won_file
-  })
-}
-
-fn expect_stopped_by_edit(game: HostProcess, typed: Str, input: Str) {
-  shown = game.stdout()
-  game.type_text(input)
-  expect game.wait_for_exit(1s) == 1
-  expect game.stdout() == shown
-  expect game.stderr() == "last-hairs: {typed}: changed outside this game\n"
-}
-
-test "an edit during a game stops the next change, and is left alone" with scenarios {
-  edited = each("{new_file}best 2 a b a c c a b a\n", "")
-  with_game(() => {
-    game = start_game("game.txt")
-    write_file("game.txt", edited)
-    expect_stopped_by_edit(game, "game.txt", "a\n")
-    expect read_file("game.txt") == edited
-  })
-}
-
-test "a link that's put in the file's place is an edit, wherever it leads" with scenarios {
-  target = each("same.txt", "missing.txt")
-  with_game(() => {
-    write_file("same.txt", new_file)
-    game = start_game("game.txt")
-    link("game.txt", target)
-    expect_stopped_by_edit(game, "game.txt", "a\n")
-    expect read_file("same.txt") == new_file and read_file("missing.txt") is none
-  })
-}
-
-test "a second game's stars are kept, though the first one's lock was deleted" with scenarios {
-  with_game(() => {
-    first = start_game("game.txt")
-    scenarios.remove_file("game.txt.lock")
-    expect run_command("--save game.txt", input: win).exit_code == 0
-    expect_stopped_by_edit(first, "game.txt", "a\n")
-    expect read_file("game.txt") == won_file
-  })
-}
-
-test "two games that save at once keep each win that they answer" with scenarios {
-  operation = each(1..=30)
-  with_game(() => {
-    first = start_game("game.txt")
-    scenarios.remove_file("game.txt.lock")
-    (first_code, second) = sim.pause_at_file_operation(
-      operation,
-      500ms,
-      () => end_game(first, win),
-      _ => run_command("--save game.txt", input: "cliff 2\na b a c c a b a\n"),
-    )
-
-    if operation == 30 { expect second is none }  // So no operation was left out.
-    saved = read_file("game.txt") else ""
-    expect (first_code == 0) == saved.contains("best 1")
-    expect (second?.exit_code == 0) == saved.contains("best 2")
-    expect saved.contains("best")
-  })
-}
-
-test "another program's lock on the folder doesn't stop a save" with scenarios {
-  with_game(() => {
-    write_file("ann/game.txt", new_file)
-    _held = main_host().run_function(() => io.lock("ann/"))
-    expect run_command("--save ann/game.txt", input: win).exit_code == 0
-    expect read_file("ann/game.txt") == won_file
-  })
-}
-
-table Ending   | typed: Str {
-  quit         | "quit\n"
-  end_of_input | ""
-}
-
-test "a deleted file is written again when the game ends" with scenarios {
-  ending = each(Ending.all)
-  with_game(() => {
-    write_file("game.txt", won_file)
-    game = start_game("game.txt")
-    scenarios.remove_file("game.txt")
-    expect end_game(game, ending.typed) == 0
-    expect read_file("game.txt") == won_file
-  })
-}
-
-test "a deleted file that can't be written again fails the game, unanswered" with scenarios {
-  ending = each(Ending.all)
-  obstacle = each("a full disk", "no folder", "a folder in its place")
-  with_game(() => {
-    write_file("ann/game.txt", won_file)
-    game = start_game("ann/game.txt")
-    shown = game.stdout()
-    scenarios.remove_file("ann/game.txt")
-    match obstacle {
-      "a full disk" => scenarios.set_disk_fault(:full)
-      "no folder" => main_host().run_function(() => io.remove_tree("ann"))
-      else => main_host().run_function(() => io.make_folders("ann/game.txt"))
-    }
-
-    expect end_game(game, ending.typed) == 1
-    expect game.stdout() == shown and game.stderr().contains("ann/game.txt")
-  })
-}
-
-table Line  | typed: Str {
-  one_move  | "a"
-  six_moves | "a b c c b a"
-  undo      | "undo"
-  restart   | "restart"
-  next      | "next"
-  look      | "look"
-}
-
-fn answer(edit model: Model, line: Line) -> Text {
-  match line {
-    :one_move => model.play(['a'])
-    :six_moves => model.play(['a', 'b', 'c', 'c', 'b', 'a'])
-    :undo => model.undo(1)
-    :restart => model.restart()
-    :next => model.next()
-    :look => model.look()
-  }
-}
-
-type Edit = paste_best | empty | add_blank_line | keep_size | garble | put_back
-
-fn edited(text: Str, how: Edit) -> Text {
-  match how {
-    :paste_best => "{text}best 2 a b a c c a b a\n"
-    :empty => ""
-    :add_blank_line => "{text}\n"
-    :keep_size => text.replace("last-hairs ", "last-hairs\t")
-    :garble => "peaches"
-    :put_back => text
-  }
-}
-
-// What can happen while Ann is playing.
-type Step =
-  | enter(Line)
-  | point_at_ann
-  | point_at_bob
-  | swap_folders
-  | edit_file(Edit)
-  | delete_file
-  | second_game
-
-// Ann's running game, and what's right for it. Her folder and Bob's can swap names.
-type World {
-  game: HostProcess,
-  typed: Text,
-  model: Model,
-  anns_folder: Text = "ann",
-  bobs_folder: Text = "bob",
-  anns_file: Text? = new_file,
-  bobs_file: Text?,
-  was_stopped: Bool = false,
-}
-
-fn World.anns_path(self) -> Text { "{@anns_folder}/game.txt" }
-
-fn World.take_step(edit self, step: Step) {
-  match step {
-    :enter(line) => @enter(line)
-    :point_at_ann => point_links_at(@anns_folder)
-    :point_at_bob => point_links_at(@bobs_folder)
-    :swap_folders => {
-      main_host().run_function(() => { _ = io.swap("ann", "bob") })
-      swap(edit @anns_folder, edit @bobs_folder)
-    }
-    :edit_file(how) => {
-      text = edited(@model.file(), how)
-      write_file(@anns_path(), text)
-      @anns_file = text
-    }
-    :delete_file => {
-      scenarios.remove_file(@anns_path())
-      @anns_file = none
-    }
-    :second_game => {
-      scenarios.remove_file("{@anns_path()}.lock")
-      _ = run_command("--save {@anns_path()}", input: "cliff 2\nrestart\na b a c c a b a\n")
-      @anns_file = read_file(@anns_path())
-    }
-  }
-}
-
-fn World.enter(edit self, line: Line) {
-  before = @model.file()
-  shown = "{@game.stdout()}\n{answer(edit @model, line)}\n\n"
-  if @model.file() != before {
-    @was_stopped = @anns_file is some(text) and text != before
-    if @was_stopped {
-      return expect_stopped_by_edit(@game, @typed, "{line.typed}\n")
-    }
-
-    @anns_file = @model.file()
-  }
-
-  @game.type_text("{line.typed}\n")
-  expect becomes_true(1s, () => @game.stdout() == shown)
-}
-
-fn World.check_files(self) {
-  expect read_file(@anns_path()) == @anns_file
-  expect read_file("{@bobs_folder}/game.txt") == @bobs_file
-}
-
-// A save that's missing or just like Ann's can't be told from hers by what it holds.
-table Neighbor | file: Str? {
-  with_stars   | won_file
-  just_begun   | new_file
-  not_begun    | none
-}
-
-fn check_game(way: Way, bob: Neighbor, steps: [Step], ending: Ending) {
-  with_game(() => {
-    write_file("ann/game.txt", new_file)
-    main_host().run_function(() => io.make_folders("bob"))
-    if bob.file is some(text) { write_file("bob/game.txt", text) }
-    point_links_at("ann")
-    game = start_game(way.typed)
-    var world = World { game, typed: way.typed, model: Model(1), bobs_file: bob.file }
-    for step in steps {
-      world.take_step(step)
-      world.check_files()
-      if world.was_stopped { return }
-    }
-
-    expect end_game(game, ending.typed) == 0
-    if world.anns_file is none { world.anns_file = world.model.file() }
-    scenarios.power_loss()
-    world.check_files()
-  })
-}
-
-test "a game keeps to its own save and spares edits, whatever happens around it" (
-  way: Way,
-  bob: Neighbor,
-  steps: List<Step>,
-  ending: Ending,
-) with scenarios {
-  check_game(way, bob, steps, ending)
-}
-
-// A long game is usually stopped by an edit, so it takes short ones to try the endings well.
-test "a win is kept to the end, whatever two things happen around it" with scenarios {
-  steps: List<Step> = [
-    :enter(:one_move),
-    :enter(:restart),
-    :point_at_bob,
-    :swap_folders,
-    :edit_file(:empty),
-    :delete_file,
-    :second_game,
-  ]
-  check_game(
-    :link_through_folder,
-    :not_begun,
-    [:enter(:six_moves), each(steps), each(steps)],
-    each(Ending.all),
-  )
 }
