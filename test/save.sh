@@ -1,6 +1,7 @@
 #!/bin/sh
 # Tries --save on a real disk with the built program, $PROGRAM. It runs in an empty folder.
 set -e
+. "$(dirname "$0")/helpers.sh"
 
 # Passes if a game on the first argument is refused, with the second in its message.
 is_refused() {
@@ -15,20 +16,13 @@ is_refused() {
 mkdir here saves
 cd here
 ln -s ../saves/game.txt link.txt
-mkfifo keys
-"$PROGRAM" --save link.txt < keys > first &
-game=$!
-exec 3> keys
-echo 'a b' >&3
-for _ in $(seq 300); do
-  if grep -q 'Moves: 2' first; then break; fi
-  sleep 0.1
-done
+start link.txt
+type_line 'a b'
+wait_for 'Moves: 2'
 is_refused link.txt 'in use'
 is_refused ../saves/./game.txt 'in use'
 kill -9 "$game"
-wait "$game" || true
-exec 3>&-
+ends_with 137
 echo moves | "$PROGRAM" --save "$PWD/../saves/game.txt" > out
 grep -qx 'This climb: a b' out
 test -L link.txt
