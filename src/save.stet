@@ -1,11 +1,12 @@
 // The text of a save file. It holds only moves, which are played again when it's read, so no edit
 // can give a position or a star that they don't earn.
 import ./cliff { Ledge }
+import ./climb { has_no_move_after_a_win, is_climb_on, new_game }
 import ./command { parse_ledges }
 import ./game { Game }
 import ./levels { LevelNumber, level_count }
 import ./screen { letters }
-import ./session { Session, has_no_move_after_a_win, is_climb_on, new_game }
+import ./session { Session }
 import ./win { Win }
 
 pub data BadLine { line_number: Int, reason: Text }

@@ -1,8 +1,8 @@
 import ./cliff { Cliff }
+import ./climb { new_game }
 import ./helpers { after }
 import ./levels { diagram_of }
 import ./puzzle { Puzzle }
-import ./session { new_game }
 
 test "the board shows the doubles, the hairs and the legal moves" {
   expect board(diagram_of(3), after(new_game(3), [0, 1, 3, 0])) == `

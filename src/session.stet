@@ -1,13 +1,16 @@
 // One sitting at the game: it takes commands, and answers each with text.
-import ./cliff { Ledge, start }
+import ./cliff { Ledge }
+import ./climb { has_no_move_after_a_win, is_climb_on, is_puzzle_of, new_game }
 import ./command { Command, Count }
 import ./diagram { Diagram }
 import ./game { Game }
 import ./hint { best_finish }
-import ./levels { LevelNumber, diagram_of, level, level_count }
-import ./puzzle { Puzzle }
-import ./rating { Rating, rate }
+import ./levels { LevelNumber, diagram_of, level_count }
+import ./rating { rate }
 import ./screen
+import ./session_spec {
+  destination, has_as_good, is_kept_or_beaten, is_line_played, is_redone, is_undone,
+}
 import ./win { Win }
 
 pub type Session {
@@ -98,12 +101,6 @@ pub fn Session.resume(
   Session { number, diagram: diagram_of(number), game: current, waiting: climbs, best }
 }
 
-pub fn new_game(number: LevelNumber) -> Game {
-  claim is_climb_on(number, result) and result.route().is_empty()
-
-  Game(Puzzle.solve(diagram_of(number).cliff, level(number).budget))
-}
-
 // Returns none for a cliff that hasn't been visited.
 fn Session.climb_on(self, number: LevelNumber) -> read Game? {
   if number == @number { @game } else { @waiting.get(number) }
@@ -165,81 +162,6 @@ pub fn Session.answer(edit self, typed: Command) -> Text {
     :help => command.help
     :quit => "You somersault onto a cloud, and are gone."
   }
-}
-
-// The cliff that a command asks for, which may not exist.
-pub spec fn destination(current: Int, typed: Command) -> Int? {
-  match typed {
-    :next => current + 1
-    :go_to(number) => number
-    else => none
-  }
-}
-
-// The puzzle is this cliff as it's drawn, with its budget.
-pub spec fn is_puzzle_of(number: LevelNumber, given: Puzzle) -> Bool {
-  given.cliff == diagram_of(number).cliff and given.budget == level(number).budget
-}
-
-pub spec fn is_climb_on(number: LevelNumber, climb: Game) -> Bool {
-  is_puzzle_of(number, climb.puzzle) and has_no_move_after_a_win(climb)
-}
-
-// This covers the undone moves too, so redo can't carry on past a win.
-pub spec fn has_no_move_after_a_win(climb: Game) -> Bool {
-  every at in 0..climb.route().size {
-    not climb.puzzle.cliff.end(start, climb.route()[..at]).is_won()
-  }
-}
-
-// Just the line's moves were made, in order, and only a win or an illegal move cut them short.
-// If any was made, there's nothing left to redo.
-pub spec fn is_line_played(before: Game, ledges: [Ledge], after: Game) -> Bool {
-  played = after.moves.size - before.moves.size
-  0 <= played <= ledges.size
-    and after.moves == before.moves + ledges[..played]
-    and (if played == 0 { after.undone == before.undone } else { after.undone.is_empty() })
-    and if played < ledges.size and not after.position.is_won() {
-      not after.puzzle.cliff.is_legal(after.puzzle.allowance, after.position, ledges[played])
-    }
-}
-
-pub spec fn is_undone(before: Game, count: Count, after: Game) -> Bool {
-  after.moves == before.moves[..max(before.moves.size - count, 0)]
-    and after.route() == before.route()
-    and after.puzzle == before.puzzle
-}
-
-pub spec fn is_redone(before: Game, count: Count, after: Game) -> Bool {
-  after.moves.size == before.moves.size + min(count, before.undone.size)
-    and after.route() == before.route()
-    and after.puzzle == before.puzzle
-}
-
-// Taking back some moves and redoing as many leaves the climb exactly as it was.
-pub proof fn redo_restores(first: Game, count: Count, between: Game, last: Game) {
-  require count <= first.moves.size
-  require is_undone(first, count, between), is_redone(between, count, last)
-  claim last == first
-}
-
-pub spec fn is_kept_or_beaten(
-  before: Map<LevelNumber, Win>,
-  climbs: Map<LevelNumber, Game>,
-  after: Map<LevelNumber, Win>,
-) -> Bool {
-  every number: LevelNumber {
-    after.get(number) == before.get(number)
-      or (after.get(number) is some(win)
-        and climbs.get(number) is some(climb)
-        and win.puzzle == climb.puzzle
-        and win.moves == climb.moves
-        and not has_as_good(before, number, win.rating))
-  }
-}
-
-pub spec fn has_as_good(best: Map<LevelNumber, Win>, number: LevelNumber, other: Rating) -> Bool {
-  best.get(number) is some(kept) and kept.rating.is_as_good_as(other)
 }
 
 fn Session.enter(edit self, number: LevelNumber) -> Text {
