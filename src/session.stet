@@ -1,28 +1,26 @@
 // One sitting at the game: it takes commands, and answers each with text.
 import ./cliff { Ledge }
-import ./climb { has_no_move_after_a_win, is_climb_on, is_puzzle_of, new_game }
+import ./climb {
+  is_climb_on, is_line_played, is_puzzle_of, is_redone, is_undone, new_game, play_line, redo_up_to,
+  undo_up_to,
+}
 import ./command { Command, Count }
-import ./diagram { Diagram }
 import ./game { Game }
 import ./hint { best_finish }
 import ./levels { LevelNumber, diagram_of, level_count }
 import ./rating { rate }
 import ./screen
-import ./session_spec {
-  destination, has_as_good, is_kept_or_beaten, is_line_played, is_redone, is_undone,
-}
+import ./session_spec { destination, has_as_good, is_kept_or_beaten }
 import ./win { Win }
 
 pub type Session {
   pub readonly number: LevelNumber,
-  diagram: Diagram,
-  game: Game,
-  waiting: Map<LevelNumber, Game> = Map(),  // the climbs that were left on the other cliffs
+  climbs: Map<LevelNumber, Game>,  // only those that have been needed, since each takes solving
   best: Map<LevelNumber, Win> = Map(),
 }
-  // The game is played on the cliff that's drawn, which is the one that the heading names.
-  claim @diagram == diagram_of(@number) and is_climb_on(@number, @game)
-  claim every number, climb in @waiting { number != @number and is_climb_on(number, climb) }
+  // The current cliff has a climb, and each climb is on the cliff that's drawn for its number.
+  claim @climbs.has(@number)
+  claim every number, climb in @climbs { is_climb_on(number, climb) }
 
   // A best was won on its own cliff, even if it came from a file.
   claim every number, win in @best { is_puzzle_of(number, win.puzzle) }
@@ -39,8 +37,7 @@ pub type Session {
   }
 
   // Every win counts toward its cliff's best rating, and a best rating never gets worse.
-  claim if rate(@game) is some(earned) { has_as_good(@best, @number, earned) }
-  claim every number, climb in @waiting {
+  claim every number, climb in @climbs {
     if rate(climb) is some(earned) { has_as_good(@best, number, earned) }
   }
 
@@ -53,7 +50,7 @@ pub type Session {
     every number, kept in @best {
       (old @best).get(number) == kept
         or (number == @number
-          and Win.of(@game) == kept
+          and Win.of(@game()) == kept
           and not has_as_good(old @best, number, kept.rating))
     }
   }
@@ -64,7 +61,7 @@ pub fn Session.new(number: LevelNumber) -> Session {
     result.moves_on(other).is_empty() and result.undone_on(other).is_empty()
   }
 
-  Session { number, diagram: diagram_of(number), game: new_game(number) }
+  Session { number, climbs: Map.of_pairs([(number, new_game(number))]) }
 }
 
 // Carries on from an earlier sitting. A climb that has won counts as a later win than the best.
@@ -97,23 +94,21 @@ pub fn Session.resume(
     count_if_won(edit best, other, climb)
   }
 
-  current = climbs.swap_remove(number) else new_game(number)
-  Session { number, diagram: diagram_of(number), game: current, waiting: climbs, best }
+  if not climbs.has(number) { climbs[number] = new_game(number) }
+  Session { number, climbs, best }
 }
 
-// Returns none for a cliff that hasn't been visited.
-fn Session.climb_on(self, number: LevelNumber) -> read Game? {
-  if number == @number { @game } else { @waiting.get(number) }
-}
+// The climb on the current cliff.
+fn Session.game(self) -> read Game { @climbs[@number] }
 
 pub fn Session.moves_on(self, number: LevelNumber) -> [Ledge] {
-  climb = @climb_on(number) else return []
+  climb = @climbs.get(number) else return []
   climb.moves
 }
 
 // The next move to redo comes last.
 pub fn Session.undone_on(self, number: LevelNumber) -> [Ledge] {
-  climb = @climb_on(number) else return []
+  climb = @climbs.get(number) else return []
   climb.undone
 }
 
@@ -126,7 +121,7 @@ pub fn Session.look(self) -> Text { "{screen.heading(@number)}\n\n{@view()}" }
 
 // Shows the board, or the verdict once the game is won.
 fn Session.view(self) -> Text {
-  earned = rate(@game) else return screen.board(@diagram, @game)
+  earned = rate(@game()) else return screen.board(diagram_of(@number), @game())
   "{screen.verdict(earned)}\n\n{screen.onward(@number)}"
 }
 
@@ -135,14 +130,14 @@ pub fn Session.answer(edit self, typed: Command) -> Text {
   claim if destination(old @number, typed) is some(number) and 1 <= number <= level_count {
     succeeds
       and @number == number
-      and @moves_on(old @number) == (old @game).moves
-      and @undone_on(old @number) == (old @game).undone
+      and @moves_on(old @number) == (old self).game().moves
+      and @undone_on(old @number) == (old self).game().undone
   } else {
     succeeds and @number == old @number and match typed {
-      :play(ledges) => is_line_played(old @game, ledges, @game)
-      :undo(count) => is_undone(old @game, count, @game)
-      :redo(count) => is_redone(old @game, count, @game)
-      :restart => @game.route().is_empty()
+      :play(ledges) => is_line_played((old self).game(), ledges, @game())
+      :undo(count) => is_undone((old self).game(), count, @game())
+      :redo(count) => is_redone((old self).game(), count, @game())
+      :restart => @game().route().is_empty()
       else => identical(self, old self)
     }
   }
@@ -152,7 +147,7 @@ pub fn Session.answer(edit self, typed: Command) -> Text {
     :undo(count) => @undo(count)
     :redo(count) => @redo(count)
     :hint => @hint()
-    :list_moves => screen.climbs(@game.moves, @best_moves_on(@number))
+    :list_moves => screen.climbs(@game().moves, @best_moves_on(@number))
     :look => @look()
     :restart => @restart()
     :next => @enter(LevelNumber.of(@number + 1) else return "This is the last cliff.")
@@ -165,61 +160,40 @@ pub fn Session.answer(edit self, typed: Command) -> Text {
 }
 
 fn Session.enter(edit self, number: LevelNumber) -> Text {
-  if number != @number {
-    climb = @waiting.swap_remove(number) else new_game(number)
-    @waiting[@number] = replace(edit @game, climb)
-    @number = number
-    @diagram = diagram_of(number)
-  }
-
+  if not @climbs.has(number) { @climbs[number] = new_game(number) }
+  @number = number
   @look()
 }
 
 fn Session.restart(edit self) -> Text {
-  @game = Game(@game.puzzle)
+  @climbs[@number] = Game(@game().puzzle)
   @look()
 }
 
 // Counts the moves of each climb that has been begun but not won.
 fn Session.unfinished(self) -> Map<LevelNumber, Int> {
   var counts = Map<LevelNumber, Int>()
-  for number in 1..=level_count {
-    climb = @climb_on(number) else continue
+  for number, climb in @climbs {
     if not climb.moves.is_empty() and not climb.is_won() { counts[number] = climb.moves.size }
   }
 
   counts
 }
 
-// Plays the moves in turn, until one is refused or the game is won.
 fn Session.play(edit self, ledges: [Ledge]) -> Text {
-  claim @number == old @number and is_line_played(old @game, ledges, @game)
+  claim @number == old @number and is_line_played((old self).game(), ledges, @game())
 
-  if @game.is_won() { return screen.onward(@number) }
-  had_peach = @game.position.has_peach
-  var played = 0, notes = List<Text>()
-  for at, ledge in ledges {
-    invariant played == at and @game.moves == (old @game).moves + ledges[..at]
-    invariant @game.puzzle == (old @game).puzzle and not @game.position.is_won()
-    invariant has_no_move_after_a_win(@game)
-    invariant if at == 0 { @game.undone == (old @game).undone } else { @game.undone.is_empty() }
+  if @game().is_won() { return screen.onward(@number) }
+  had_peach = @game().position.has_peach
+  (played, refusal) = play_line(edit @climbs[@number], ledges)
+  count_if_won(edit @best, @number, @climbs[@number])
 
-    @game.play(ledge) catch refusal {
-      notes.push(screen.refused(@game, ledge, refusal))
-      break
-    }
-
-    played += 1
-    if @game.is_won() {
-      count_if_won(edit @best, @number, @game)
-      break
-    }
+  var notes = List<Text>()
+  if @game().position.has_peach and not had_peach and not @game().is_won() {
+    notes.push("The peach is yours! Now recover every hair.")
   }
 
-  if @game.position.has_peach and not had_peach and not @game.is_won() {
-    notes.insert(0, "The peach is yours! Now recover every hair.")
-  }
-
+  if refusal is some(reason) { notes.push(screen.refused(@game(), ledges[played], reason)) }
   if ledges.size > 1 and played < ledges.size { notes.push(screen.not_played(ledges[played..])) }
   if notes.is_empty() { @view() } else { "{notes.join("\n")}\n\n{@view()}" }
 }
@@ -231,32 +205,31 @@ fn count_if_won(edit best: Map<LevelNumber, Win>, number: LevelNumber, climb: Ga
   best[number] = Win(climb, earned)
 }
 
-// Takes back this many moves, or all of them if there are fewer.
 fn Session.undo(edit self, count: Count) -> Text {
-  claim @number == old @number and is_undone(old @game, count, @game)
+  claim @number == old @number and is_undone((old self).game(), count, @game())
 
-  var undone = 0
-  while undone < count and @game.undo() is not none { undone += 1 }
+  undone = undo_up_to(edit @climbs[@number], count)
   if undone == 0 { return "There's no move to take back." }
+
+  // No move comes after a win, so undoing one can't lead to a win that has yet to be counted.
+  prove not @climbs[@number].position.is_won()
   "You take back {undone.with_noun("move", "moves")}.\n\n{@view()}"
 }
 
-// Brings back this many undone moves, or all of them if there are fewer.
 fn Session.redo(edit self, count: Count) -> Text {
-  claim @number == old @number and is_redone(old @game, count, @game)
+  claim @number == old @number and is_redone((old self).game(), count, @game())
 
-  var redone = 0
-  while redone < count and @game.redo() is not none { redone += 1 }
+  redone = redo_up_to(edit @climbs[@number], count)
   if redone == 0 { return "There's no move to redo." }
-  count_if_won(edit @best, @number, @game)
+  count_if_won(edit @best, @number, @climbs[@number])
   "You redo {redone.with_noun("move", "moves")}.\n\n{@view()}"
 }
 
 fn Session.hint(self) -> Text {
   // Until the cliff is won, asking for a hint always gets one.
-  claim if not @game.is_won() { screen.advice returned result }
+  claim if not @game().is_won() { screen.advice returned result }
 
-  finish = best_finish(@game)
+  finish = best_finish(@game())
   first = finish.first() else return screen.onward(@number)
-  screen.advice(@game, first, finish.size)
+  screen.advice(@game(), first, finish.size)
 }

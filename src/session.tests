@@ -12,7 +12,7 @@ test "a line of moves stops at the first refusal" {
   expect answer.starts_with(
     "You can't place a double on c: you have no hair left.\nNot played: c a\n"
   )
-  expect session.game.moves == [0, 1]
+  expect session.game().moves == [0, 1]
   expect session.type_line("z")
     .starts_with("You can't place a double on z: the ledges here are a to c.\n\n")
 }
@@ -150,7 +150,7 @@ test "of two climbs with as many stars, the one with fewer hairs is kept" {
   var session = Session(3)
   for line in each([quick, "restart", lean], [lean, "restart", quick]) {
     _ = session.type_line(line)
-    expect line == "restart" or rate(session.game)?.stars() == 2
+    expect line == "restart" or rate(session.game())?.stars() == 2
   }
 
   list = session.type_line("cliffs")
@@ -176,18 +176,18 @@ fn doubles_in(view: Str) -> List<Bool> {
 
 test "the rules hold in what's printed" (number: LevelNumber, steps: List<Step>) {
   var session = Session(number)
-  helpers = session.diagram.cliff.helpers
-  allowance = session.game.puzzle.allowance
+  helpers = diagram_of(number).cliff.helpers
+  allowance = session.game().puzzle.allowance
   for step in steps {
     before = doubles_in(session.view())
     _ = session.answer(match step {
       :move(ledge) => :play([ledge % helpers.size])
       :undo => :undo(1)
       :redo => :redo(1)
-      :follow_hint => :play([best_finish(session.game)[0]])
+      :follow_hint => :play([best_finish(session.game())[0]])
     })
 
-    if session.game.is_won() { return }
+    if session.game().is_won() { return }
     after = doubles_in(session.view())
     in_hand = allowance - after.count(is_double => is_double)
     expect session.view().contains("Hairs in hand: {in_hand} of {allowance}")
@@ -214,12 +214,15 @@ type Turn =
 fn Session.line_of(self, lead: Lead, strays: [Ledge]) -> List<Char> {
   var ledges: List<Ledge> = match lead {
     :nothing => []
-    :hints(count) => copy best_finish(@game).first_items(count)
-    :all_hints => best_finish(@game)
-    :quickest_climb => copy @game.puzzle.solution
+    :hints(count) => copy best_finish(@game()).first_items(count)
+    :all_hints => best_finish(@game())
+    :quickest_climb => copy @game().puzzle.solution
   }
 
-  for stray in strays { ledges.push(stray % (@diagram.cliff.helpers.size + 1)) }
+  for stray in strays {
+    ledges.push(stray % (diagram_of(@number).cliff.helpers.size + 1))
+  }
+
   if ledges.is_empty() { ['a'] } else { ledges.map(letter) }
 }
 
@@ -243,7 +246,7 @@ fn compare_with_model(first: LevelNumber, turns: [Turn]) {
     expect save.encode(session) == plain.file()
     expect session.type_line("cliffs") == plain.list_cliffs()
     expect session.type_line("moves") == plain.list_moves()
-    expect session.type_line("hint") == plain.hint(best_finish(session.game).map(letter))
+    expect session.type_line("hint") == plain.hint(best_finish(session.game()).map(letter))
   }
 }
 
