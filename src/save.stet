@@ -1,7 +1,7 @@
 // The text of a save file. It holds only moves, which are played again when it's read, so no edit
 // can give a position or a star that they don't earn.
 import ./cliff { Ledge }
-import ./climb { has_no_move_after_a_win, is_climb_on, new_game }
+import ./climb { has_no_move_after_a_win, is_climb_on, is_puzzle_of, new_game }
 import ./command { parse_ledges }
 import ./game { Game }
 import ./levels { LevelNumber, level_count }
@@ -10,12 +10,6 @@ import ./session { Session }
 import ./win { Win }
 
 pub data BadLine { line_number: Int, reason: Text }
-
-// What's wrong with a line.
-type Fault { reason: Text }
-
-// How a line of moves begins, as in "climb 3".
-type Label = (Text, LevelNumber)
 
 pub fn encode(sitting: Session) -> Text {
   var text = "last-hairs 1\ncliff {sitting.number}\n"
@@ -31,88 +25,122 @@ pub fn encode(sitting: Session) -> Text {
   text
 }
 
-// Returns none if the text is blank, and so holds no game yet.
+// Returns none if the text is blank, and so holds no game yet. Fails with the first bad line.
 pub fn decode(text: Str) -> Session? {
-  lines = text.lines()
-  var has_heading = false, current: LevelNumber? = none
-  var best = Map<LevelNumber, Win>(), climbs = Map<LevelNumber, Game>()
-  var seen = Set<Label>()
-  for at, line in lines {
-    invariant every other, climb in climbs { is_climb_on(other, climb) }
-
-    words = line.words().list()
-    if words.is_empty() { continue }
-    {
-      if not has_heading {
-        if words is not ["last-hairs", "1"] { fail Fault { reason: `expected "last-hairs 1"` } }
-        has_heading = true
-      } else if current is none {
-        ["cliff", digits] = words else fail Fault { reason: expected_cliff }
-        current = parse_cliff(digits)
-      } else {
-        add_climb(words, lines[at + 1..], edit seen, edit best, edit climbs)
-      }
-    } catch fault {
-      fail BadLine { line_number: at + 1, reason: fault.reason }
-    }
+  all_lines = text.lines()
+  var lines = List<Line>()
+  for at, line in all_lines {
+    // `is_blank` would also let through Unicode spaces, which the file doesn't allow.
+    if line.words().first() is not none { lines.push(Line { number: at + 1, text: line }) }
   }
 
-  if not has_heading { return none }
-  number = current else fail BadLine { line_number: lines.size + 1, reason: expected_cliff }
-  Session.resume(number, best, climbs)
+  read_heading(try lines.first())
+  after_the_last = Line { number: all_lines.size + 1, text: "" }
+  current = read_current_cliff(lines.get(1) else after_the_last)
+  progress = read_progress(lines[2..])
+  Session.resume(current, take progress.best, take progress.climbs)
 }
+
+type Line { number: Int, text: Str }
+
+fn Line.words(self) -> List<Str> { @text.words().list() }
+
+fn Line.bad(self, reason: Str) -> BadLine { BadLine { line_number: @number, reason } }
 
 const expected_cliff = `expected "cliff" and a number`
 const expected_climb = `expected "best", "climb" or "redo", a cliff's number, and ledge letters`
 
-fn parse_cliff(digits: Str) -> LevelNumber {
+fn read_heading(line: Line) {
+  if line.words() is not ["last-hairs", "1"] { fail line.bad(`expected "last-hairs 1"`) }
+}
+
+fn read_current_cliff(line: Line) -> LevelNumber {
+  ["cliff", digits] = line.words() else fail line.bad(expected_cliff)
+  parse_cliff(line, digits)
+}
+
+fn parse_cliff(line: Line, digits: Str) -> LevelNumber {
   number = digits.parse_digits(10)
   if number is some(found) and LevelNumber.of(found) is some(real) { return real }
-  fail Fault { reason: "the cliffs are 1 to {level_count}" }
+  fail line.bad("the cliffs are 1 to {level_count}")
 }
 
-fn add_climb(
-  words: [Str],
-  later_lines: [Str],
-  edit seen: Set<Label>,
-  edit best: Map<LevelNumber, Win>,
-  edit climbs: Map<LevelNumber, Game>,
-) {
-  proved require every other, climb in climbs { is_climb_on(other, climb) }
+// A line of moves begins with one of these names.
+type Kind = best | climb | redo
 
-  ["best" | "climb" | "redo", digits, ..] = words else fail Fault { reason: expected_climb }
-  kind = words[0]
-  number = parse_cliff(digits)
-  moves = parse_ledges(words[2..]) else fail Fault { reason: expected_climb }
-  if not seen.add((kind, number)) { fail Fault { reason: "cliff {number} already has a {kind}" } }
-  if kind == "best" {
-    climb = replay(new_game(number), moves)
-    best[number] = Win.of(climb) else fail Fault { reason: "this best doesn't win" }
-  } else if kind == "redo" {
-    climb = climbs.swap_remove(number) else read_ahead(number, later_lines) else return
-    climbs[number] = with_undone(climb, moves)
-  } else if not climbs.has(number) {  // A redo line may have read this climb already.
-    climbs[number] = replay(new_game(number), moves)
-  }
+// A line of moves that's well formed, but hasn't been played yet.
+type Entry { line: Line, kind: Kind, cliff: LevelNumber, moves: List<Ledge> }
+
+// What the lines of moves have given so far.
+type Progress {
+  seen: Set<(Kind, LevelNumber)> = Set(),
+  best: Map<LevelNumber, Win> = Map(),
+  climbs: Map<LevelNumber, Game> = Map(),
 }
+  claim every number, win in @best { is_puzzle_of(number, win.puzzle) }
+  claim every number, climb in @climbs { is_climb_on(number, climb) }
 
-// Finds the climb that a redo line carries on from, so that the line is judged in its turn. Returns
-// none if the climb's own line is bad, which is refused when it's reached.
-fn read_ahead(number: LevelNumber, lines: [Str]) -> Game? {
-  claim if result is some(climb) { is_climb_on(number, climb) }
-
+// A redo carries on from a climb whose line may come later, so the redos are played last. Bad lines
+// can therefore be found out of order, and the one with the lowest number is reported.
+fn read_progress(lines: [Line]) -> Progress {
+  var progress = Progress {}, redos = List<Entry>(), bad_lines = List<BadLine>()
   for line in lines {
-    words = line.words().list()
-    if words is ["climb", digits, ..] and digits.parse_digits(10) == number {
-      return replay(new_game(number), try parse_ledges(words[2..])) catch _ { return none }
+    {
+      entry = progress.parse_entry(line)
+      match entry.kind {
+        :best => progress.add_best(entry)
+        :climb => progress.add_climb(entry)
+        :redo => redos.push(entry)
+      }
+    } catch bad {
+      bad_lines.push(bad)
     }
+
+    // Past a bad line, all that matters is the climbs that the redos need.
+    if not bad_lines.is_empty() and redos.all(redo => progress.has_climb_line(redo.cliff)) { break }
   }
 
-  new_game(number)
+  for redo in redos {
+    progress.add_redo(redo) catch bad { bad_lines.push(bad) }
+  }
+
+  if bad_lines.min_by(bad => bad.line_number) is some(first) { fail first }
+  progress
+}
+
+fn Progress.parse_entry(edit self, line: Line) -> Entry {
+  words = line.words()
+  [name, digits, ..] = words else fail line.bad(expected_climb)
+  kind = Kind.from_name(name) else fail line.bad(expected_climb)
+  cliff = parse_cliff(line, digits)
+
+  // This comes before the letters are read, so that a climb with bad letters still counts as seen.
+  is_first = @seen.add((kind, cliff))
+  moves = parse_ledges(words[2..]) else fail line.bad(expected_climb)
+  if not is_first { fail line.bad("cliff {cliff} already has a {kind.name}") }
+  Entry { line, kind, cliff, moves }
+}
+
+fn Progress.has_climb_line(self, cliff: LevelNumber) -> Bool { @seen.has((:climb, cliff)) }
+
+fn Progress.add_best(edit self, entry: Entry) {
+  climb = replay(new_game(entry.cliff), entry)
+  @best[entry.cliff] = Win.of(climb) else fail entry.line.bad("this best doesn't win")
+}
+
+fn Progress.add_climb(edit self, entry: Entry) {
+  @climbs[entry.cliff] = replay(new_game(entry.cliff), entry)
+}
+
+fn Progress.add_redo(edit self, entry: Entry) {
+  // If the climb's line was bad, there's no position to judge these moves from.
+  if @has_climb_line(entry.cliff) and not @climbs.has(entry.cliff) { return }
+  climb = @climbs.swap_remove(entry.cliff) else new_game(entry.cliff)
+  @climbs[entry.cliff] = with_undone(climb, entry)
 }
 
 // Plays the moves and takes them back, so only what could have been played can be redone.
-fn with_undone(take climb: Game, moves: [Ledge]) -> Game {
+fn with_undone(take climb: Game, entry: Entry) -> Game {
   proved require has_no_move_after_a_win(climb)
   claim if succeeds {
     result.puzzle == (old climb).puzzle and has_no_move_after_a_win(result)
@@ -120,23 +148,23 @@ fn with_undone(take climb: Game, moves: [Ledge]) -> Game {
 
   claim if succeeds { result.moves == (old climb).moves }
 
-  var game = replay(climb, moves)
-  for _ in moves { _ = game.undo() }
+  var game = replay(climb, entry)
+  for _ in entry.moves { _ = game.undo() }
   game
 }
 
-fn replay(take game: Game, moves: [Ledge]) -> Game {
+fn replay(take game: Game, entry: Entry) -> Game {
   proved require has_no_move_after_a_win(game)
   claim if succeeds {
     result.puzzle == (old game).puzzle and has_no_move_after_a_win(result)
   }
 
-  claim if succeeds { result.moves == (old game).moves + moves }
+  claim if succeeds { result.moves == (old game).moves + entry.moves }
 
-  for at, ledge in moves {
-    if game.is_won() { fail Fault { reason: "move {at + 1} comes after the win" } }
+  for at, ledge in entry.moves {
+    if game.is_won() { fail entry.line.bad("move {at + 1} comes after the win") }
     game.play(ledge) catch refusal {
-      fail Fault { reason: "move {at + 1} is refused. {screen.refused(game, ledge, refusal)}" }
+      fail entry.line.bad("move {at + 1} is refused. {screen.refused(game, ledge, refusal)}")
     }
   }
 

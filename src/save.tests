@@ -47,6 +47,10 @@ test "the first bad line is given even if a redo comes before its climb" {
     ("redo 1 c\nredo 1 c\nclimb 1 ab", 4),
     ("redo 1\nredo 1 a", 4),
     ("redo 1 c\nclimb 1 a b\nclimb 1 a b", 5),
+    ("redo 1 c\nclimb 1 ab\nclimb 1 a", 4),
+    ("redo 1 c\nclimb 1 a\nclimb 1 a b", 3),
+    ("redo 2 c\nredo 1 c\nclimb 1 a\nclimb 2 a", 3),
+    ("redo 1 c\nplums\nredo 2 c\nclimb 1 a b", 4),
   )
 
   expect decode("{heading}{lines}") fails BadLine(bad) and bad.line_number == line_number
@@ -70,6 +74,7 @@ test "the first bad line is given, with its reason" {
   (line, reason) = each(
     ("cliff 2", expected_climb),
     ("last-hairs 1", expected_climb),
+    ("\u{a0}", expected_climb),
     ("climb", expected_climb),
     ("climb 2 ab", expected_climb),
     ("climb 2 A", expected_climb),
