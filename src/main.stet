@@ -2,7 +2,7 @@
 import cli
 import io
 import ./command
-import ./save_file { SaveFile }
+import ./save_file { Problem, SaveError, SaveFile }
 import ./session { Session }
 
 // A puzzle about reaching a high peach with only a few doubles.
@@ -12,10 +12,26 @@ data Options {
 
 Options is cli.Cli { save as "--save FILE" }
 
-fn play(path: Path?) {
-  var file: SaveFile? = none
-  if path is some(named) { file = SaveFile.open(named) }
-  var sitting = if edit file is some(opened) { opened.load() } else { Session(1) }
+fn run(save: Path?) {
+  farewell = if save is some(path) {
+    play_saved(path) catch Problem(problem) { fail SaveError { typed: "{path}", problem } }
+  } else {
+    play(Session(1), _ => {})
+  }
+
+  if farewell is some(answer) { say(answer) }
+}
+
+fn play_saved(path: Path) -> Text? {
+  var file = SaveFile.open(path)
+  farewell = play(file.load(), sitting => file.keep(sitting))
+  file.close()
+  farewell
+}
+
+// Answers each line until the player quits or the input ends, and calls `keep` before each answer.
+// The answer to `quit` is returned unsaid, since it has to wait until any save is closed.
+fn play<E>(take sitting: Session, keep: fn(Session) fails E) -> Text? {
   var input = io.stdin()
   say("THE MONKEY KING'S LAST HAIRS\n\n{command.help}\n\n{sitting.look()}")
   while input.read_line() is some(line) {
@@ -25,20 +41,12 @@ fn play(path: Path?) {
     }
 
     answer = sitting.answer(typed)
-    if edit file is some(opened) { opened.keep(sitting) }
-    if typed is :quit {
-      close(file)
-      return say(answer)
-    }
-
+    keep(sitting)
+    if typed is :quit { return answer }
     say(answer)
   }
 
-  close(file)
-}
-
-fn close(take file: SaveFile?) {
-  if take file is some(opened) { opened.close() }
+  none
 }
 
 // Blank lines set each answer apart from what the player types.
@@ -46,6 +54,6 @@ fn say(text: Str) { Console.print("\n{text}\n") }
 
 fn main() -> u8 {
   options = cli.read<Options>("last-hairs") catch e { return cli.report(e) }
-  play(options.save?.path()) catch e { return io.report(1, "last-hairs: {e}") }
+  run(options.save?.path()) catch e { return io.report(1, "last-hairs: {e}") }
   0
 }

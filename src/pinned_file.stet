@@ -6,8 +6,8 @@ pub type PinnedFile {
   folder: io.Folder,
   name: Text,
   folder_path: Path,
-  opened_at: Text?,     // where `folder_path` led when the file was opened
-  seen: List<u8> = [],  // what was last read or saved
+  opened_at: Text?,               // where `folder_path` led when the file was opened
+  expected_bytes: List<u8> = [],  // exactly what was last read or saved, so an edit can be noticed
 }
 
 // The last name in `path` mustn't be a link. The file needn't exist, but its folder must.
@@ -23,15 +23,8 @@ pub fn PinnedFile.open(path: Path) -> PinnedFile {
 
 // A missing file is read as empty.
 pub fn PinnedFile.read(edit self) -> List<u8> {
-  @seen = @folder.read(@name) catch io.Error { reason: :missing, .. } { List<u8>() }
-  @seen
-}
-
-// A folder or a pipe that has taken the file's name doesn't count as the file.
-pub fn PinnedFile.is_missing(edit self) -> Bool {
-  @reopen_if_deleted()
-  found = @folder.stat(@name) else return true
-  found.kind is not :file | :link
+  @expected_bytes = @folder.read(@name) catch io.Error { reason: :missing, .. } { List<u8>() }
+  @expected_bytes
 }
 
 // Makes the file outlast a power cut, as far as its disk and its folder's permissions allow.
@@ -46,7 +39,15 @@ pub fn PinnedFile.save(edit self, text: Str) {
   _turn = @take_turn()
   if @is_edited() { fail @folder.error(@name, :changed) }
   @folder.save(@name, text)
-  @seen = copy text.bytes
+  @expected_bytes = copy text.bytes
+}
+
+// Saves only if the file is no longer there. A link in its place is an edit, and is left alone. A
+// folder or a pipe there means that the file is gone, so the save is tried, and fails.
+pub fn PinnedFile.save_if_gone(edit self, text: Str) {
+  @reopen_if_deleted()
+  if @folder.stat(@name) is some(found) and found.kind is :file | :link { return }
+  @save(text)
 }
 
 // Keeps another game's save from coming between this one's check and its write. The lock is on the
@@ -65,7 +66,7 @@ fn PinnedFile.is_edited(self) -> Bool {
     }
   }
 
-  contents != @seen
+  contents != @expected_bytes
 }
 
 // A folder that was deleted may have been made again in the same place.
