@@ -63,6 +63,7 @@ pub fn parse(line: Str) -> Command? {
   }
 }
 
+// A save's moves are read with this too, so a change here changes which files are accepted.
 pub fn parse_ledges(words: [Str]) -> List<Ledge>? {
   var ledges = List<Ledge>()
   for word in words {

@@ -13,6 +13,7 @@ pub type Diagram { pub readonly cliff: Cliff, rows: List<Text>, spots: List<Spot
 
 pub type BadSketch = bad_letters | loose_line | crowded_ledge
 
+// Save files name ledges by these letters too, so changing them would spoil old saves.
 pub fn letter(ledge: Ledge) -> Char { Char(u8('a' + ledge)) }
 
 pub fn ledge_named(name: u8) -> Ledge? { Ledge.of(Int(name) - 'a') }

@@ -102,6 +102,8 @@ pub fn Game.redo(edit self) -> Ledge? {
 
   proof beginning_is_legal(@puzzle.cliff, @puzzle.allowance, @route(), @moves.size + 1)
   ledge = try @undone.pop()
+
+  // `play` clears the undone moves, so the rest are set aside and put back afterward.
   rest = replace(edit @undone, [])
 
   // This shows that the panic can't happen.

@@ -3,9 +3,10 @@
 import ./cliff { Ledge }
 import ./climb { has_no_move_after_a_win, is_climb_on, is_puzzle_of, new_game }
 import ./command { parse_ledges }
+import ./diagram { letter }
 import ./game { Game }
 import ./levels { LevelNumber, level_count }
-import ./screen { letters }
+import ./screen
 import ./session { Session }
 import ./win { Win }
 
@@ -17,13 +18,16 @@ pub fn encode(sitting: Session) -> Text {
     best = sitting.best_moves_on(number)
     climb = sitting.moves_on(number)
     undone = sitting.undone_on(number)
-    if not best.is_empty() { text.add("best {number} {letters(best)}\n") }
-    if not climb.is_empty() { text.add("climb {number} {letters(climb)}\n") }
-    if not undone.is_empty() { text.add("redo {number} {letters(undone.reversed())}\n") }
+    if not best.is_empty() { text.add("best {number} {spell(best)}\n") }
+    if not climb.is_empty() { text.add("climb {number} {spell(climb)}\n") }
+    if not undone.is_empty() { text.add("redo {number} {spell(undone.reversed())}\n") }
   }
 
   text
 }
+
+// This is part of the file's form, so it doesn't share `screen.letters`, which is free to change.
+fn spell(moves: [Ledge]) -> Text { moves.map(ledge => "{letter(ledge)}").join(" ") }
 
 // Returns none if the text is blank, and so holds no game yet. Fails with the first bad line.
 pub fn decode(text: Str) -> Session? {
