@@ -31,21 +31,27 @@ fn spell(moves: [Ledge]) -> Text { moves.map(ledge => "{letter(ledge)}").join(" 
 
 // Returns none if the text is blank, and so holds no game yet. Fails with the first bad line.
 pub fn decode(text: Str) -> Session? {
-  all_lines = text.lines()
-  var lines = List<Line>()
-  for at, line in all_lines {
-    // `is_blank` would also let through Unicode spaces, which the file doesn't allow.
-    if line.words().first() is not none { lines.push(Line { number: at + 1, text: line }) }
-  }
-
-  read_heading(try lines.first())
-  after_the_last = Line { number: all_lines.size + 1, text: "" }
-  current = read_current_cliff(lines.get(1) else after_the_last)
-  progress = read_progress(lines[2..])
+  var lines = Lines { all: text.lines() }
+  read_heading(try lines.next())
+  after_the_last = Line { number: lines.all.size + 1, text: "" }
+  current = read_current_cliff(lines.next() else after_the_last)
+  progress = read_progress(edit lines)
   Session.resume(current, take progress.best, take progress.climbs)
 }
 
+type Lines { all: List<Str>, taken: Size = 0 }
 type Line { number: Int, text: Str }
+
+// Skips the lines with no words. `is_blank` would skip Unicode spaces too, which aren't allowed.
+fn Lines.next(edit self) -> Line? {
+  while @taken < @all.size {
+    text = @all[@taken]
+    @taken += 1
+    if text.words().first() is not none { return Line { number: @taken, text } }
+  }
+
+  none
+}
 
 fn Line.words(self) -> List<Str> { @text.words().list() }
 
@@ -86,9 +92,9 @@ type Progress {
 
 // A redo carries on from a climb whose line may come later, so the redos are played last. Bad lines
 // can therefore be found out of order, and the one with the lowest number is reported.
-fn read_progress(lines: [Line]) -> Progress {
+fn read_progress(edit lines: Lines) -> Progress {
   var progress = Progress {}, redos = List<Entry>(), bad_lines = List<BadLine>()
-  for line in lines {
+  while lines.next() is some(line) {
     {
       entry = progress.parse_entry(line)
       match entry.kind {

@@ -121,7 +121,8 @@ pub fn Session.look(self) -> Text { "{screen.heading(@number)}\n\n{@view()}" }
 
 // Shows the board, or the verdict once the game is won.
 fn Session.view(self) -> Text {
-  earned = rate(@game()) else return screen.board(diagram_of(@number), @game())
+  game = @game()
+  earned = rate(game) else return screen.board(diagram_of(@number), game)
   "{screen.verdict(earned)}\n\n{screen.onward(@number)}"
 }
 
@@ -183,17 +184,18 @@ fn Session.unfinished(self) -> Map<LevelNumber, Int> {
 fn Session.play(edit self, ledges: [Ledge]) -> Text {
   claim @number == old @number and is_line_played((old self).game(), ledges, @game())
 
-  if @game().is_won() { return screen.onward(@number) }
-  had_peach = @game().position.has_peach
-  (played, refusal) = play_line(edit @climbs[@number], ledges)
-  count_if_won(edit @best, @number, @climbs[@number])
+  edit game = @climbs[@number]
+  if game.is_won() { return screen.onward(@number) }
+  had_peach = game.position.has_peach
+  (played, refusal) = play_line(edit game, ledges)
+  count_if_won(edit @best, @number, game)
 
   var notes = List<Text>()
-  if @game().position.has_peach and not had_peach and not @game().is_won() {
+  if game.position.has_peach and not had_peach and not game.is_won() {
     notes.push("The peach is yours! Now recover every hair.")
   }
 
-  if refusal is some(reason) { notes.push(screen.refused(@game(), ledges[played], reason)) }
+  if refusal is some(reason) { notes.push(screen.refused(game, ledges[played], reason)) }
   if ledges.size > 1 and played < ledges.size { notes.push(screen.not_played(ledges[played..])) }
   if notes.is_empty() { @view() } else { "{notes.join("\n")}\n\n{@view()}" }
 }
