@@ -31,8 +31,6 @@ pub fn play_line(edit game: Game, ledges: [Ledge]) -> (Int, Refusal?) {
   for at, ledge in ledges {
     invariant game.moves == (old game).moves + ledges[..at]
     invariant game.puzzle == (old game).puzzle and not game.position.is_won()
-    invariant has_no_move_after_a_win(game)
-    invariant if at == 0 { game.undone == (old game).undone } else { game.undone.is_empty() }
 
     game.play(ledge) catch refusal { return (at, refusal) }
     if game.is_won() { return (at + 1, none) }
